@@ -25,3 +25,14 @@ pub fn Ground.can_be_dug(self) -> Bool { self == :rubble or @is_pillar() }
 
 // What fills each tile of the map.
 pub type Terrain = List<Ground> where it.size == spot_count
+
+// Reads a map that has a symbol for each tile. Spaces and line breaks are only for the eye.
+pub fn parse(drawing: Str) -> Terrain? {
+  var terrain = List<Ground>()
+  for symbol in drawing.chars {
+    if symbol.is_space() { continue }
+    terrain.push(try Ground.all.first_where(ground => ground.symbol == symbol))
+  }
+
+  Terrain.of(terrain)
+}

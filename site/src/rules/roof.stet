@@ -42,6 +42,10 @@ pub spec fn is_nearest_rock(terrain: Terrain, tile: Spot, rock: Spot) -> Bool {
   }
 }
 
+pub proof fn rock_is_nearest_to_itself(tile: Spot, other: Spot) {
+  claim tile == other or prefers(tile, tile, other)
+}
+
 // The corner is always bedrock, so there's always some rock to rest on.
 pub fn nearest_rock(terrain: Terrain, tile: Spot) -> Spot {
   proved require terrain[0] == :bedrock
@@ -58,11 +62,12 @@ pub fn nearest_rock(terrain: Terrain, tile: Spot) -> Spot {
   best
 }
 
+pub spec fn tiles_resting_on(terrain: Terrain, supports: Supports, rock: Spot) -> Int {
+  range_list(0, spot_count).count(tile => terrain[tile].has_roof() and supports[tile] == rock)
+}
+
 pub fn count_loads(terrain: Terrain, supports: Supports) -> Loads {
-  claim every rock in 0..spot_count {
-    result[rock] == range_list(0, spot_count)
-      .count(tile => { terrain[tile].has_roof() and supports[tile] == rock })
-  }
+  claim every rock in 0..spot_count { result[rock] == tiles_resting_on(terrain, supports, rock) }
 
   // No roof tile is left out, and none is counted twice.
   claim result.sum() == terrain.count(ground => ground.has_roof())
