@@ -1,4 +1,5 @@
 // Helpers for writing positions in tests.
+import ./game { Game, Move }
 import ./grid { Spot, all_spots }
 import ./ground { Terrain }
 
@@ -27,4 +28,26 @@ pub fn hall() -> Terrain {
     ##...####...##
     ~~~~~~~~~~~~~~
     """)
+}
+
+// A game with the six elephants on these tiles, the ochre herd's first.
+pub fn game_in(terrain: Terrain, starts: Str) -> Game {
+  Game(terrain, starts.words().list().map(at)) else panic("a game can't start like that")
+}
+
+// Reads a move such as "E5-E6", which is a walk, or "E5xF5", which is a dig.
+pub fn move_in(game: Game, written: Str) -> Move {
+  if written == "wait" { return :wait }
+  is_dig = written.has('x')
+  (from, to) = written.cut(if is_dig { 'x' } else { '-' })
+  id = game.elephant_at(at(from)) else panic("there's no elephant at {from}")
+  if is_dig { :dig(id, at(to else "")) } else { :walk(id, at(to else "")) }
+}
+
+pub fn play(take game: Game, moves: Str) -> Game {
+  for written in moves.words() {
+    game = game.after(move_in(game, written)) else panic("{written} isn't allowed")
+  }
+
+  game
 }

@@ -1,0 +1,182 @@
+// A night in the cave: whose turn it is, what they may do, and what comes of it.
+import ./cave { Cave }
+import ./grid { Spot, all_spots, are_adjacent, neighbors, spot_count }
+import ./ground { Terrain }
+import ./herds { Elephant, ElephantId, Elephants, Herd, elephant_count, herd_of, home }
+import ./routes { Steps }
+
+pub const rounds = 24
+pub const turns_per_round = 2
+pub const last_turn = rounds * turns_per_round
+pub const stride = 4
+pub const rounds_of_rest = 2
+
+// A herd may wait only when it can do nothing else.
+pub type Move = walk(elephant: ElephantId, to: Spot) | dig(elephant: ElephantId, block: Spot) | wait
+
+pub type Game {
+  pub readonly cave: Cave,
+  pub readonly elephants: Elephants,
+  // The number of turns that have been played.
+  pub readonly turn: Int,
+  ochre_fed: Int,
+  slate_fed: Int,
+}
+  claim are_safe(@cave.terrain, @elephants)
+  claim 0 <= @turn <= last_turn
+
+// No elephant is ever in rock or under rubble, and each has a tile to itself.
+fn are_safe(terrain: Terrain, elephants: Elephants) -> Bool {
+  every id in 0..elephant_count {
+    spot = elephants[id].spot
+    terrain[home(id)] == :outside
+      and (terrain[spot] == :floor or spot == home(id))
+      and every other in 0..id { elephants[other].spot != spot }
+  }
+}
+
+// It's none unless the elephants have somewhere to stand, and no pillar starts out overloaded.
+pub fn Game.new(terrain: Terrain, starts: [Spot]) -> Game? {
+  cave = Cave(terrain)
+  elephants = try Elephants.of(starts.map(spot => Elephant { spot }))
+  if not are_safe(cave.terrain, elephants) { return none }
+  if all_spots.any(rock => cave.is_overloaded(rock)) { return none }
+  Game { cave, elephants, turn: 0, ochre_fed: 0, slate_fed: 0 }
+}
+
+pub fn Game.mover(self) -> Herd {
+  if @turn % turns_per_round == 0 { :ochre } else { :slate }
+}
+
+pub fn Game.round(self) -> Int { min(@turn / turns_per_round + 1, rounds) }
+
+pub fn Game.fed(self, herd: Herd) -> Int {
+  if herd == :ochre { @ochre_fed } else { @slate_fed }
+}
+
+pub fn Game.is_over(self) -> Bool { @turn == last_turn or @cave.salt_left() == 0 }
+
+// The better-fed herd, or none if they're level.
+pub fn Game.leader(self) -> Herd? {
+  claim every herd: Herd { (result == herd) == (@fed(herd) > @fed(herd.rival())) }
+
+  Herd.all.first_where(herd => @fed(herd) > @fed(herd.rival()))
+}
+
+pub fn Game.elephant_at(self, spot: Spot) -> ElephantId? {
+  ElephantId.of(try @elephants.find_where(elephant => elephant.spot == spot))
+}
+
+pub fn Game.is_resting(self, id: ElephantId) -> Bool { @turn < @elephants[id].rests_until }
+
+pub fn Game.can_act(self, id: ElephantId) -> Bool {
+  herd_of(id) == @mover() and not @is_resting(id) and not @is_over()
+}
+
+// How far an elephant could walk in one turn, going round the others.
+pub fn Game.reach(self, id: ElephantId) -> Steps {
+  taken = @elephants.map(elephant => elephant.spot)
+  routes.steps_from(@cave.terrain, [@elephants[id].spot], taken: taken, limit: stride)
+}
+
+fn Game.is_free(self, spot: Spot) -> Bool {
+  @cave.terrain[spot] == :floor and @elephants.all(elephant => elephant.spot != spot)
+}
+
+// One elephant's digs, and then its walks.
+pub fn Game.moves_of(self, id: ElephantId) -> List<Move> {
+  if not @can_act(id) { return [] }
+  reach = @reach(id)
+  blocks = neighbors[@elephants[id].spot].filter(block => @cave.terrain[block].can_be_dug())
+  goals = all_spots.filter(goal => reach[goal] is not none and @is_free(goal))
+  blocks.map(block => Move.dig(id, block)) + goals.map(goal => Move.walk(id, goal))
+}
+
+pub fn Game.moves(self) -> List<Move> {
+  if @is_over() { return [] }
+  moves = @mover().members().flat_map(id => @moves_of(id))
+  if moves.is_empty() { [Move.wait] } else { moves }
+}
+
+pub fn Game.allows(self, move: Move) -> Bool {
+  match move {
+    :walk(id, goal) => @can_act(id) and @is_free(goal) and @reach(id)[goal] is not none
+    :dig(id, block) => {
+      @can_act(id)
+        and are_adjacent(@elephants[id].spot, block)
+        and @cave.terrain[block].can_be_dug()
+    }
+    :wait => not @is_over() and @mover().members().all(id => @moves_of(id).is_empty())
+  }
+}
+
+// The salt that a move puts in the mouth of the herd that makes it.
+pub fn Game.mouthful(self, move: Move) -> Int {
+  if move is :dig(_, block) { @cave.terrain[block].salt } else { 0 }
+}
+
+// The game once the move has been made and the roof has answered, or none if it isn't allowed.
+pub fn Game.after(self, move: Move) -> Game? {
+  claim (result is none) == not @allows(move)
+  claim if result is some(next) {
+    next.turn == @turn + 1
+      and next.fed(@mover()) == @fed(@mover()) + @mouthful(move)
+      and next.fed(@mover().rival()) == @fed(@mover().rival())
+  }
+
+  if not @allows(move) { return none }
+  var cave = @cave, elephants: Elephants = @elephants
+  match move {
+    :walk(id, goal) => elephants[id].spot = goal
+    :dig(_, block) => cave.dig(block)
+    :wait => {}
+  }
+
+  cave.end_turn()
+  if not @cave.is_calm() { back_out(cave.terrain, edit elephants, @turn + 1) }
+  Game {
+    cave,
+    elephants,
+    turn: @turn + 1,
+    ochre_fed: @ochre_fed + (if @mover() == :ochre { @mouthful(move) } else { 0 }),
+    slate_fed: @slate_fed + (if @mover() == :slate { @mouthful(move) } else { 0 }),
+  }
+}
+
+// Sends home each elephant that rubble would bury or shut in.
+fn back_out(terrain: Terrain, edit elephants: Elephants, turn: Int) {
+  claim every id in 0..elephant_count {
+    (elephants[id] == old elephants[id] and terrain[elephants[id].spot] != :rubble)
+      or elephants[id] == Elephant { spot: home(id), rests_until: turn + 4 }
+  }
+
+  way_in = routes.steps_from_outside(terrain)
+  for id in 0..elephant_count {
+    spot = elephants[id].spot
+    if terrain[spot] == :rubble or way_in[spot] is none {
+      elephants[id] = Elephant {
+        spot: home(id),
+        rests_until: turn + rounds_of_rest * turns_per_round,
+      }
+    }
+  }
+}
+
+// Nothing collapses without a full round of warning. If a tile is buried by a move, then it was
+// marked while that move was chosen, and also while the other herd chose the move before.
+pub proof fn each_herd_is_warned(game: Game, first: Move, second: Move, tile: Spot) {
+  claim if game.after(first) is some(middle) and middle.after(second) is some(last) {
+    if last.cave.terrain[tile] == :rubble and middle.cave.terrain[tile] != :rubble {
+      game.cave.is_warned(tile) and middle.cave.is_warned(tile) and game.mover() != middle.mover()
+    }
+  }
+}
+
+// An elephant that's caught is back on the hillside, and sits out its herd's next two turns.
+pub proof fn caught_elephants_lose_time(game: Game, move: Move, id: ElephantId) {
+  claim if game.after(move) is some(next) and not (move is :walk(walker, _) and walker == id) {
+    if next.cave.terrain[game.elephants[id].spot] == :rubble {
+      next.elephants[id] == Elephant { spot: home(id), rests_until: next.turn + 4 }
+    }
+  }
+}

@@ -1,0 +1,82 @@
+import ./ground { Ground }
+import ./sketch { at, game_in, hall, move_in, names, play }
+
+fn start() -> Game { game_in(hall(), "E5 B6 B9 F2 K6 K9") }
+
+fn is_allowed(game: Game, written: Str) -> Bool { game.allows(move_in(game, written)) }
+
+fn places(game: Game) -> Text { names(game.elephants.map(elephant => elephant.spot)) }
+
+test "a dig feeds the herd that makes it, and passes the turn" {
+  game = play(start(), "B6xA6 K6xL6")
+  expect (game.fed(:ochre), game.fed(:slate)) == (1, 3)
+  expect game.leader() == Herd.slate and game.mover() == :ochre and game.round() == 2
+}
+
+test "an elephant walks up to four steps, over free floor" {
+  expect is_allowed(start(), "E5-G3") and not is_allowed(start(), "E5-G4")
+  for goal in ["E5", "F5", "F2", "F1", "E7"] { expect not is_allowed(start(), "E5-{goal}") }
+  expect not is_allowed(start(), "B9-B10")
+}
+
+test "an elephant digs only salt or rubble that's right beside it" {
+  expect is_allowed(start(), "E5xF5")
+  for written in ["E5xF4", "E5xE4", "B9xA9"] { expect not is_allowed(start(), written) }
+}
+
+test "a herd can't move the other's elephants, or wait when it could move" {
+  expect not is_allowed(start(), "K6xL6") and not is_allowed(start(), "wait")
+}
+
+test "both herds move between a crack and its rubble, and can get clear" {
+  game = play(start(), "E5xF5 F2-G5")
+  expect game.cave.terrain[at("F4")] == :white_salt
+  expect places(play(game, "E5-D6")) == "D6 B6 B9 I10 K6 K9"
+}
+
+test "elephants that would be buried or shut in back out, and miss two turns" {
+  var game = play(start(), "E5xF5 K6xL6 B6xA6")
+  expect places(game) == "D10 B6 B9 I10 K6 K9"
+  expect (game.fed(:ochre), game.fed(:slate)) == (7, 3)
+  for (resting, other) in [
+    ("I10-I9", "K9-K8"), ("D10-D9", "B9-B8"), ("I10-I9", "K8-K9"), ("D10-D9", "B8-B9"),
+  ] {
+    expect not is_allowed(game, resting)
+    game = play(game, other)
+  }
+
+  expect places(play(game, "I10-I9 D10-D9")) == "D9 B6 B9 I9 K6 K9"
+}
+
+test "a herd with every elephant resting has to wait" {
+  game = play(game_in(hall(), "E5 B6 B9 F2 F1 G2"), "E5xF5 G2xG1 E5-E6")
+  expect game.moves() == [Move.wait]
+  expect play(game, "wait").mover() == :ochre
+}
+
+test "the night ends after 24 rounds" {
+  var game = start()
+  for _ in 0..12 {
+    expect not game.is_over()
+    game = play(game, "B9-B8 K9-K8 B8-B9 K8-K9")
+  }
+
+  expect game.is_over() and game.moves().is_empty() and game.leader() is none
+  expect game.round() == 24 and not is_allowed(game, "E5xF5") and not is_allowed(game, "wait")
+}
+
+test "the night ends early if the salt runs out" {
+  var terrain = hall().map(tile => if tile.is_pillar() { Ground.floor } else { tile })
+  terrain[at("A6")] = :gray_salt
+  expect play(game_in(terrain, "E5 B6 B9 F2 K6 K9"), "B6xA6").is_over()
+}
+
+test "a game can't start with an elephant in rock, two on a tile, or an overloaded pillar" {
+  for starts in ["F5 B6 B9 F2 K6 K9", "B6 B6 B9 F2 K6 K9", "I10 B6 B9 F2 K6 K9", "E5"] {
+    expect Game(hall(), starts.words().list().map(at)) is none
+  }
+
+  var terrain = hall()
+  terrain[at("F5")] = :floor
+  expect Game(terrain, start().elephants.map(elephant => elephant.spot)) is none
+}
