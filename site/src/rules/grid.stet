@@ -34,4 +34,6 @@ const column_letters = "<ABCDEFGHIJKL>"
 // A name such as "C4".
 pub fn name(spot: Spot) -> Text { "{column_letter(column(spot))}{row(spot)}" }
 
+pub fn named(wanted: Str) -> Spot? { all_spots.first_where(spot => name(spot) == wanted) }
+
 pub fn column_letter(x: Int) -> Char { Char(column_letters[x]) }
