@@ -16,6 +16,8 @@ pub const elephant_count = 2 * herd_size
 // The ochre herd has the first three numbers.
 pub type ElephantId = Int where 0 <= it < elephant_count
 
+pub const everyone: List<ElephantId> = [0, 1, 2, 3, 4, 5]
+
 pub fn herd_of(id: ElephantId) -> Herd {
   if id < herd_size { :ochre } else { :slate }
 }

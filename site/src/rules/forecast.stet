@@ -1,0 +1,113 @@
+// Weighs a mouthful against what it would bring down.
+import ./cave { Cave }
+import ./game { Game }
+import ./grid { Spot, all_spots, neighbors, spot_count }
+import ./ground { Terrain }
+import ./herds { ElephantId }
+import ./routes { Steps }
+
+// A pillar that would carry more roof.
+pub data Strain { pillar: Spot, before: Int, after: Int, strength: Int }
+
+pub fn Strain.is_too_much(self) -> Bool { @after > @strength }
+
+// What one dig would do if nobody dug again. Roof that's already falling isn't blamed on it.
+pub data Forecast {
+  block: Spot,
+  salt: Int,
+  strains: List<Strain>,
+  // Each roof tile that would move, and the rock that it would move to.
+  shifts: List<(Spot, Spot)>,
+  // The tiles that would turn to rubble, and the open floor that the rubble would shut off.
+  buried: List<Spot>,
+  cut_off: List<Spot>,
+  // The open tiles that lead to daylight now, and no longer would.
+  tiles_closed: Int,
+  // The blocks that would be crushed, or that no elephant could walk up to any more.
+  blocks_lost: List<Spot>,
+  salt_lost: Int,
+  // The elephants that would have to back out if they stayed where they are.
+  caught: List<ElephantId>,
+}
+
+// It's none if there's nothing to dig at `block`.
+pub fn weigh(game: Game, block: Spot) -> Forecast? {
+  cave = game.cave
+  if not cave.terrain[block].can_be_dug() { return none }
+  var dug = cave
+  dug.dig(block)
+
+  (spared, fallen) = (settled(cave), settled(dug))
+  (way_in, way_left) = (routes.steps_from_outside(spared), routes.steps_from_outside(fallen))
+  closed = all_spots.filter(tile => way_in[tile] is not none and way_left[tile] is none)
+  buried = all_spots.filter(tile => {
+    fallen[tile] == :rubble
+      and (spared[tile] != :rubble or (tile == block and not cave.is_warned(tile)))
+  })
+
+  blocks_lost = all_spots.filter(tile => {
+    is_shut_away = is_exposed(way_in, tile) and not is_exposed(way_left, tile)
+    tile != block and spared[tile].is_pillar() and (fallen[tile] == :rubble or is_shut_away)
+  })
+
+  Forecast {
+    block,
+    salt: cave.terrain[block].salt,
+    strains: strains_between(cave, dug),
+    shifts: shifts_between(cave, dug),
+    buried,
+    cut_off: closed.filter(tile => fallen[tile] == :floor),
+    tiles_closed: closed.size,
+    blocks_lost,
+    salt_lost: blocks_lost.sum(tile => cave.terrain[tile].salt),
+    caught: herds.everyone.filter(id => { closed.has(game.elephants[id].spot) }),
+  }
+}
+
+// The pillars that a dig would overload.
+pub fn Forecast.cracks(self) -> List<Spot> {
+  @strains.filter(strain => strain.is_too_much()).map(strain => strain.pillar)
+}
+
+// The elephants that will have to back out unless they get clear of the roof that's now cracked.
+pub fn in_danger(game: Game) -> List<ElephantId> {
+  if game.cave.is_calm() { return [] }
+  way_left = routes.steps_from_outside(settled(game.cave))
+  herds.everyone.filter(id => way_left[game.elephants[id].spot] is none)
+}
+
+// The ground once everything that's going to fall has fallen.
+pub fn settled(take cave: Cave) -> Terrain {
+  loop {
+    cave.end_turn()
+    if cave.is_calm() { return cave.terrain }
+  }
+}
+
+fn is_exposed(way_in: Steps, block: Spot) -> Bool {
+  neighbors[block].any(tile => way_in[tile] is not none)
+}
+
+fn strains_between(before: Cave, after: Cave) -> List<Strain> {
+  var strains = List<Strain>()
+  for pillar in 0..spot_count {
+    ground = after.terrain[pillar]
+    if ground.is_pillar() and after.loads[pillar] > before.loads[pillar] {
+      strains.push(Strain {
+        pillar,
+        before: before.loads[pillar],
+        after: after.loads[pillar],
+        strength: ground.strength,
+      })
+    }
+  }
+
+  strains
+}
+
+fn shifts_between(before: Cave, after: Cave) -> List<(Spot, Spot)> {
+  all_spots.filter_map(tile => {
+    is_new = not before.terrain[tile].has_roof() or before.supports[tile] != after.supports[tile]
+    if after.terrain[tile].has_roof() and is_new { (tile, after.supports[tile]) } else { none }
+  })
+}

@@ -1,0 +1,76 @@
+import random
+import ./game { Move }
+import ./maps { Site }
+import ./sketch { at, game_in, hall, names, play }
+
+fn start() -> Game { game_in(hall(), "E5 B6 B9 F2 K6 K9") }
+
+fn forecast_of(game: Game, block: Str) -> Forecast {
+  weigh(game, at(block)) else panic("there's nothing to dig at {block}")
+}
+
+test "the rose salt is weighed against the chamber that it would shut" {
+  forecast = forecast_of(start(), "F5")
+  expect forecast.salt == 6
+  expect forecast.strains == [Strain { pillar: at("F4"), before: 4, after: 7, strength: 4 }]
+  expect forecast.shifts == ["E5", "F5", "G5"].map(tile => (at(tile), at("F4")))
+  expect names(forecast.buried) == "F3 E4 F4 G4 E5 F5 G5"
+  expect names(forecast.cut_off) == "F1 E2 F2 G2 E3 G3"
+  expect forecast.tiles_closed == 11
+  expect names(forecast.blocks_lost) == "E1 G1 F4" and forecast.salt_lost == 15
+  expect forecast.caught == [0, 3]
+}
+
+test "a block whose roof goes to bedrock costs nothing" {
+  forecast = forecast_of(start(), "A6")
+  expect forecast.salt == 1 and forecast.strains.is_empty() and forecast.buried.is_empty()
+  expect (forecast.tiles_closed, forecast.salt_lost) == (0, 0)
+}
+
+test "a dig isn't blamed for roof that's already falling" {
+  forecast = forecast_of(play(start(), "E5xF5"), "L6")
+  expect forecast.buried.is_empty() and forecast.caught.is_empty() and forecast.salt_lost == 0
+}
+
+test "floor and bedrock have no forecast" {
+  expect weigh(start(), at("E4")) is none and weigh(start(), at("A1")) is none
+}
+
+test "danger covers those who would be shut in, as well as those underneath" {
+  expect in_danger(start()).is_empty()
+  expect in_danger(play(start(), "E5xF5")) == [0, 3]
+}
+
+// Has both herds walk, or wait, until the roof is quiet.
+fn wait_out(take game: Game) -> Game? {
+  while not game.cave.is_calm() {
+    game = try game.after(try game.moves().first_where(move => move is not :dig(_, _)))
+  }
+
+  game
+}
+
+test "in real games, what falls is what was forecast" {
+  var collapses = 0
+  for seed in 0..24 {
+    var rng = random.new(seed)
+    var game = maps.start(Site.all[seed % 4], seed)
+    while rng.choice(game.moves()) is some(walk) {
+      move = rng.choice(game.moves().filter(move => move is :dig(_, _))) else walk
+      next = game.after(move) else panic("a listed move is allowed")
+      if move is :dig(_, block) and wait_out(game) is some(spared) and wait_out(next) is some(end) {
+        forecast = forecast_of(game, grid.name(block))
+        for tile in all_spots.filter(tile => tile != block) {
+          is_new = end.cave.terrain[tile] == :rubble and spared.cave.terrain[tile] != :rubble
+          expect forecast.buried.has(tile) == is_new
+        }
+
+        if not forecast.buried.is_empty() { collapses += 1 }
+      }
+
+      game = next
+    }
+  }
+
+  expect collapses > 50
+}
