@@ -24,7 +24,7 @@ pub fn generate(seed: Int) -> (Terrain, List<Spot>) {
     blocks = neighbors[from].filter(spot => is_on_left(spot) and cave.terrain[spot].is_pillar())
     block = rng.choice(blocks) else continue
     if widens_a_passage(cave.terrain, block) and rng.chance(0.9) { continue }
-    cave = without(cave, block) else continue
+    cave = without(copy cave, block) else continue
     worn.push(block)
   }
 

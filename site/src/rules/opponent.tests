@@ -1,0 +1,75 @@
+import ./ground { Terrain }
+import ./herds { Herd }
+import ./maps { Site }
+import ./sketch { at, drawn, game_in, hall, move_in, play }
+
+fn choice(game: Game, level: Level) -> Move {
+  choose(game, level)?.move else panic("the game is over")
+}
+
+// Eating the rose salt at F5 overloads F4, whose fall shuts off a whole wall of rose salt.
+fn temptation() -> Terrain {
+  drawn("""
+    ##############
+    ####66666#####
+    ####.....#####
+    #####...######
+    #####.3.######
+    #####.6.######
+    #####.1......#
+    ##....###...##
+    ##...####...##
+    ##...####...##
+    ~~~~~~~~~~~~~~
+    """)
+}
+
+test "it leaves a rich block whose roof would crack the pillar next to it" (level: Level) {
+  game = game_in(temptation(), "E5 E3 G3 I9 J9 K9")
+  expect choice(game, level) != move_in(game, "E5xF5")
+}
+
+test "it eats the same block when the neighbor can take the load" (level: Level) {
+  var terrain = temptation()
+  terrain[at("F4")] = :bedrock
+  game = game_in(terrain, "E5 E3 G3 I9 J9 K9")
+  expect choice(game, level) == move_in(game, "E5xF5")
+}
+
+test "it cracks that pillar gladly when it's the other herd that would be shut in" (level: Level) {
+  game = game_in(temptation(), "E5 B9 C9 E3 F2 G3")
+  expect choice(game, level) == move_in(game, "E5xF5")
+}
+
+test "it walks out from under a cracked roof" {
+  var terrain = hall()
+  terrain[at("L6")] = :gray_salt
+  game = play(game_in(terrain, "E5 B9 C9 G5 J9 K9"), "E5xF5")
+  next = game.after(choice(game, :matriarch)) else panic("its move is allowed")
+  expect not next.cave.is_warned(next.elephants[3].spot)
+}
+
+test "it waits when it has to, and has no move once the night is over" {
+  var game = play(game_in(hall(), "E5 B6 B9 F2 F1 G2"), "E5xF5 G2xG1 E5-E6")
+  expect choice(game, :bull) == :wait
+  while choose(game, :calf) is some(trial) { game = trial.outcome }
+  expect game.is_over()
+}
+
+// How far ahead `strong` ends, over a game on each side of the cave.
+fn margin(site: Site, strong: Level, weak: Level) -> Int {
+  Herd.all.sum(herd => {
+    var game = maps.start(site, 3)
+    while choose(game, if game.mover() == herd { strong } else { weak }) is some(trial) {
+      game = trial.outcome
+    }
+
+    game.fed(herd) - game.fed(herd.rival())
+  })
+}
+
+test "each level beats the one below it" {
+  set_time_limit(120s)
+  expect Site.all.sum(site => margin(site, :bull, :calf)) > 0
+  expect margin(:kitum, :matriarch, :bull) > 0
+}
