@@ -1,5 +1,51 @@
 @import "stet/look";
 
-@palette { color: #f08fa8; gray: warm }
+@palette { color: #f08fa8 }
 
-canvas { display: block; width: 900px; aspect-ratio: 1300 / 1080; }
+:root {
+  --font-heading: "Iowan Old Style", "Palatino Linotype", Palatino, Georgia, serif;
+  --ochre: #f3b970;
+  --slate: #a3c6ec;
+  --rose: #f7a8ba;
+  --warning: #ffc247;
+  --danger: #ff8672;
+  --dim: #b0a4ba;
+  --panel: #1f1925;
+  --edge: #372d40;
+  color-scheme: dark;
+}
+
+body { background: #130f17; color: #f1ebf3 }
+
+/* On a phone everything is in one column, with the cave near the top. */
+.night {
+  display: grid;
+  gap: 10px;
+  max-width: 760px;
+  margin: 0 auto;
+  padding: 10px 6px 24px;
+  grid-template-columns: minmax(0, 1fr);
+  outline: none;
+}
+
+.night h1 { margin: 0; font-size: 1.4rem; line-height: 1.15; text-align: center }
+
+.stage { position: relative }
+
+/* With room, the cave is as large as the window allows, and the rest goes beside it. */
+@media (min-width: 820px) and (orientation: landscape) {
+  .night {
+    --cave-width: min((100dvh - 32px) * 1300 / 1080, 100vw - 400px);
+    grid-template-columns: var(--cave-width) 340px;
+    grid-template-rows: auto auto auto minmax(0, 1fr) auto;
+    gap: 12px 20px;
+    place-content: center;
+    max-width: none;
+    height: 100dvh;
+    padding: 16px;
+  }
+
+  .night > * { grid-column: 2 }
+  .night > .stage { grid-area: 1 / 1 / -1 / 2; align-self: center }
+  .night h1 { font-size: 1.65rem }
+}

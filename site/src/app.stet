@@ -1,8 +1,10 @@
 import ./board { Board }
+import ./scoreboard { Scoreboard }
 
 view Page() {
   <main class="night dark">
+    <header><h1>"Pillars of the Salt Cave"</h1></header>
+    <div class="score"><Scoreboard/></div>
     <div class="stage"><Board/></div>
-    <h1>"Pillars of the Salt Cave"</h1>
   </main>
 }

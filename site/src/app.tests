@@ -1,7 +1,81 @@
-import test_tabs { css, open_tab }
+import test_tabs { css, open_tab, wait }
+import ./player { click, open_after, point, score, touch }
+import ./rules/night { Setup }
 
-test "the cave is painted" with test_tabs {
-  tab = open_tab("/")
-  test_tabs.wait(100ms)
-  expect tab.color_at(css("canvas"), 200.0, 200.0).a == 255
+with test_tabs
+
+test "two people walk and dig in turn" {
+  tab = open_after("")
+  expect score(tab) == "0 | Round 1 of 24 | 0"
+  for tile in ["E5", "J6", "F5"] { click(tab, tile) }
+  expect score(tab) == "6 | Round 2 of 24 | 3"
+}
+
+test "a click on a tile that's out of reach, or on an elephant, costs no turn" {
+  tab = open_after("")
+  for tile in ["B1", "F1", "J6", "B6", "I5", "F9", "C6"] { click(tab, tile) }
+  expect score(tab) == "3 | Round 1 of 24 | 0"
+}
+
+test "the elephant that was clicked is the one that walks" {
+  tab = open_after("")
+  for tile in ["B6", "C5", "J6", "A6"] { click(tab, tile) }
+  expect score(tab) == "0 | Round 2 of 24 | 3"
+  click(tab, "D4")
+  expect score(tab) == "1 | Round 2 of 24 | 3"
+}
+
+test "a double click makes one move" {
+  tab = open_after("D5-E5 I5-G3")
+  point(tab, "F5")
+  tab.double_click(css("canvas"))
+  click(tab, "G4")
+  expect score(tab) == "6 | Round 3 of 24 | 3"
+}
+
+test "a finger aims with one tap, and moves with a second on the same tile" {
+  tab = open_after("")
+  for tile in ["D4", "C6"] { touch(tab, tile) }
+  expect score(tab) == "0 | Round 1 of 24 | 0"
+  touch(tab, "C6")
+  expect score(tab) == "3 | Round 1 of 24 | 0"
+}
+
+test "the computer replies, and its herd can't be moved by hand meanwhile" {
+  tab = open_after("", setup: Setup {})
+  for tile in ["C6", "J6"] { click(tab, tile) }
+  expect score(tab) == "3 | Round 1 of 24 | 0"
+  wait(3s)
+  expect tab.is_visible("Round 2 of 24")
+}
+
+test "a reload keeps the game, even while the computer is thinking" {
+  tab = open_after("B6xC6", setup: Setup {})
+  tab.reload()
+  wait(3s)
+  expect tab.is_visible("Round 2 of 24") and player.text(tab, "#fed-ochre") == "3"
+}
+
+test "two tabs share one game, and the computer replies only once" {
+  first = open_after("", setup: Setup {})
+  second = open_tab("/")
+  second.set_frame_rate(5)
+  click(first, "C6")
+  wait(6s)
+  expect score(first) == score(second) and second.is_visible("Round 2 of 24")
+  expect second.count(css(".ochre.moving")) == 1
+}
+
+test "a saved game that can't be read gives way to a new one" {
+  tab = open_after("B6xC6")
+  tab.store(:local, "salt-cave", `{"moves": [{"dig": [9, 999]}]}`)
+  tab.reload()
+  expect score(tab) == "0 | Round 1 of 24 | 0"
+}
+
+test "the game goes on when it can't be saved" {
+  tab = open_after("")
+  tab.set_storage_full(true)
+  for tile in ["C6", "I4"] { click(tab, tile) }
+  expect score(tab) == "3 | Round 2 of 24 | 1"
 }

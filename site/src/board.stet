@@ -1,28 +1,53 @@
-// The canvas.
+// The canvas, and the pointer over it.
 import browser
+import ./controls
 import ./paint/easel { Easel }
-import ./paint/elephant { Pose }
+import ./paint/scene { Scene }
 import ./paint/space
-import ./rules/herds
-import ./rules/maps
+import ./rules/grid { Spot }
+import ./session
+
+live moves = session.game.moves()
+
+live shown = Scene {
+  game: session.game,
+  moves: @moves,
+  leader: controls.leader,
+  aim: controls.aim,
+  offer: controls.offer,
+}
 
 fn animate(canvas: HTMLCanvasElement) {
   var easel = Easel(canvas) else return
-  game = maps.start(:kitum, 0)
   loop {
     _ = await Window.next_frame()
-    easel.begin(game.cave.terrain, 0.0)
-    for id in herds.everyone {
-      at = space.center(game.elephants[id].spot)
-      elephant.paint(easel.pen, id, Pose {
-        at,
-        facing: if id < 3 { 1.0 } else { -1.0 },
-        curl: F64(id % 3) * 0.5,
-      })
-    }
+    scene.paint(edit easel, @shown)
   }
 }
 
+fn spot_of(event: PointerEvent) -> Spot? {
+  space.spot_under(event.x / event.width, event.y / event.height)
+}
+
+fn hover(event: PointerEvent) {
+  if not event.touch { controls.aim_at(spot_of(event)) }
+}
+
+fn click(event: PointerEvent) {
+  // The second half of a double click would make a second move.
+  if event.click_count > 1 and not event.touch { return }
+  if spot_of(event) is some(spot) { controls.press(spot) }
+}
+
 pub view Board() {
-  <canvas role="img" aria-label="The cave" on.mount={await animate(element)}></canvas>
+  <canvas
+    role="img"
+    aria-label="The cave"
+    class.can-move={controls.offer is not none}
+    on.mount={await animate(element)}
+    on.pointermove={hover(event)}
+    on.pointerdown={hover(event)}
+    on.pointerleave={if not event.touch { controls.aim_at(none) }}
+    on.click={click(event)}
+  ></canvas>
 }

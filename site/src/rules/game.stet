@@ -1,4 +1,5 @@
 // A night in the cave: whose turn it is, what they may do, and what comes of it.
+import json { Json }
 import ./cave { Cave }
 import ./grid { Spot, all_spots, are_adjacent, neighbors, spot_count }
 import ./ground { Terrain }
@@ -13,6 +14,15 @@ pub const rounds_of_rest = 2
 
 // A herd may wait only when it can do nothing else.
 pub type Move = walk(elephant: ElephantId, to: Spot) | dig(elephant: ElephantId, block: Spot) | wait
+
+pub Move is Json
+
+pub fn Move.elephant(self) -> ElephantId? {
+  match self {
+    :walk(id, _) | :dig(id, _) => id
+    :wait => none
+  }
+}
 
 pub type Game {
   pub readonly cave: Cave,

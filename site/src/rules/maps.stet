@@ -1,4 +1,5 @@
 // The caves that can be played. The drawn ones are named for the elephant caves of Mount Elgon.
+import json { Json }
 import ./game { Game }
 import ./grid { Spot, mirrored }
 import ./ground { Terrain }
@@ -10,6 +11,8 @@ pub table Site | label: Str  | blurb: Str {
   ngwarisha    | "Ngwarisha" | "One great column, with rose salt at its heart."
   unmapped     | "Unmapped"  | "A different cave every time."
 }
+
+pub Site is Json
 
 // The symbols are in the table in ground.stet.
 const kitum = """

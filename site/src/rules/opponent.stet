@@ -1,5 +1,6 @@
 // Chooses the computer's moves. At every level it tries each move on a copy of the game, so it has
 // the new load on every pillar in front of it before it decides to dig.
+import json { Json }
 import random
 import ./game { Game, Move }
 import ./prospects
@@ -10,6 +11,8 @@ pub table Level | label: Str  | blurb: Str                                   | d
   bull          | "Bull"      | "Thinks about your reply."                   | 2           | 0.8
   matriarch     | "Matriarch" | "Plans two rounds ahead, and will drop a roof on you." | 4 | 0.0
 }
+
+pub Level is Json
 
 // How many of the most promising moves are followed up, at the first turn and at later ones.
 const first_breadth = 8

@@ -1,0 +1,41 @@
+// What the player has picked, and is pointing at.
+import ./rules/game { Move }
+import ./rules/grid { Spot }
+import ./rules/herds { ElephantId }
+import ./rules/intent
+import ./session
+
+// The elephant that each herd last picked or moved.
+var picked: List<ElephantId?> = [none, none]
+
+pub var aim: Spot? = none
+
+pub live leader: ElephantId? = if session.needs_a_person {
+  intent.leading(session.game, @picked[Int(session.game.mover())])
+} else {
+  none
+}
+
+// The move that a press would make.
+pub live offer: Move? = if session.needs_a_person and @aim is some(aim) {
+  intent.move_to(session.game, @leader, aim)
+} else {
+  none
+}
+
+pub fn aim_at(spot: Spot?) { @aim = spot }
+
+pub fn pick(id: ElephantId) { @picked[Int(herds.herd_of(id))] = id }
+
+// A move is made only once it has been aimed at, so its forecast is always shown first. A mouse
+// aims by hovering, and a finger with its first tap.
+pub fn press(spot: Spot) {
+  if session.game.elephant_at(spot) is some(id) { pick(id) }
+  if @aim == spot and @offer is some(move) {
+    if move.elephant() is some(id) { pick(id) }
+    session.play(move)
+    @aim = none
+  } else {
+    @aim = spot
+  }
+}

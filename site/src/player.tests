@@ -1,0 +1,52 @@
+// Helpers that use the page as a player does.
+import json
+import test_tabs { BrowserTab, css, open_blank_tab }
+import ./rules/grid
+import ./rules/night { Record, Setup }
+import ./rules/sketch
+
+const cave = css("canvas")
+
+// Opens the page in Kitum for two people, after moves such as "D5-E5 I5xI4".
+pub fn open_after(moves: Str, setup: Setup = Setup { computer: none }) -> BrowserTab {
+  var record = Record { setup }
+  for written in moves.words() {
+    record.moves.push(sketch.move_in(night.replay(record).game, written))
+  }
+
+  expect night.replay(record).turns.size == record.moves.size
+  tab = open_blank_tab()
+  tab.resize(1280, 800)
+  tab.set_frame_rate(5)
+  tab.store(:local, "salt-cave", json.encode(record))
+  tab.visit("/")
+  tab
+}
+
+// Where a tile is on the screen. The offsets are from its middle, in hundredths of a tile.
+pub fn place(tab: BrowserTab, tile: Str, dx: F64 = 0.0, dy: F64 = 0.0) -> (F64, F64) {
+  spot = sketch.at(tile)
+  scale = tab.bounding_box(cave).width / 1300.0
+  ((F64(grid.column(spot) * 100) + dx) * scale, (F64(grid.row(spot) * 100 + 10) + dy) * scale)
+}
+
+pub fn point(tab: BrowserTab, tile: Str) {
+  (x, y) = place(tab, tile)
+  tab.point_at(cave, x, y)
+}
+
+pub fn click(tab: BrowserTab, tile: Str) {
+  point(tab, tile)
+  tab.pointer_down()
+  tab.pointer_up()
+}
+
+pub fn touch(tab: BrowserTab, tile: Str) {
+  (x, y) = place(tab, tile)
+  tab.finger_down(cave, x, y)
+  tab.finger_up()
+}
+
+pub fn text(tab: BrowserTab, selector: Str) -> Text { tab.texts(css(selector)).join(" | ") }
+
+pub fn score(tab: BrowserTab) -> Text { text(tab, "#fed-ochre, #fed-slate, #round") }

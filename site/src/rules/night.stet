@@ -1,0 +1,47 @@
+// A game from its start. Only the moves are saved, and every position is worked out from them, so
+// nothing that's saved can break the rules.
+import json { Json }
+import ./game { Game, Move }
+import ./herds { Herd }
+import ./maps { Site }
+import ./opponent { Level }
+
+// `computer` plays the slate herd. If it's none, two people share the screen.
+pub data Setup is Json { site: Site = :kitum, seed: u32 = 0, computer: Level? = :calf }
+
+pub data Record is Json { setup: Setup = Setup {}, moves: List<Move> = [] }
+
+pub data Turn { before: Game, move: Move, after: Game }
+
+pub data Night { setup: Setup, turns: List<Turn>, game: Game }
+
+// A record that has been tampered with is followed up to its first illegal move.
+pub fn replay(record: Record) -> Night {
+  var game = maps.start(record.setup.site, record.setup.seed)
+  var turns = List<Turn>()
+  for move in record.moves {
+    after = game.after(move) else break
+    turns.push(Turn { before: game, move, after })
+    game = after
+  }
+
+  Night { setup: record.setup, turns, game }
+}
+
+pub fn Night.record(self) -> Record {
+  Record { setup: @setup, moves: @turns.map(turn => turn.move) }
+}
+
+pub fn Setup.is_played_by_hand(self, herd: Herd) -> Bool { herd == :ochre or @computer is none }
+
+// Whether the game is waiting for a person. A herd that can only wait does so by itself.
+pub fn Night.needs_a_person(self) -> Bool {
+  not @game.is_over() and @setup.is_played_by_hand(@game.mover()) and not @game.allows(:wait)
+}
+
+// The move that the page makes when it doesn't need a person.
+pub fn Night.automatic_move(self) -> Move? {
+  if @game.allows(:wait) { return :wait }
+  if @setup.is_played_by_hand(@game.mover()) { return none }
+  opponent.choose(@game, try @setup.computer)?.move
+}

@@ -1,0 +1,22 @@
+import ./sketch { at }
+
+const opening: List<Move> = [:walk(0, at("E5")), :dig(3, at("I4")), :dig(0, at("F5"))]
+
+test "a record reads back as the same game" (setup: Setup) {
+  record = Record { setup, moves: opening }
+  expect json.try_decode<Record>(json.encode(record)) == record
+}
+
+test "a replay stops at a move that isn't allowed" {
+  night = replay(Record { moves: opening + [Move.dig(0, at("E4")), Move.dig(3, at("I6"))] })
+  expect night.record().moves == opening and night.game.fed(:ochre) == 6
+}
+
+test "the computer moves only for the slate herd, and only if it was asked to play" {
+  (first, second) = (replay(Record {}), replay(Record { moves: opening[..1] }))
+  expect first.needs_a_person() and first.automatic_move() is none
+  expect not second.needs_a_person() and second.automatic_move() is not none
+
+  shared = replay(Record { setup: Setup { computer: none }, moves: opening[..1] })
+  expect shared.needs_a_person() and shared.automatic_move() is none
+}

@@ -1,0 +1,31 @@
+// How well fed each herd is, and how much of the night is left.
+import ./rules/game { last_turn, rounds }
+import ./rules/herds { Herd }
+import ./session
+
+pub view Scoreboard() {
+  <section class="scores" aria-label="Score">
+    <Tally herd={:ochre}/>
+    <div class="clock">
+      <div class="sky" aria-hidden="true">
+        <i style.rotate="{session.game.turn * 140 / last_turn - 70}deg"></i>
+      </div>
+      <span id="round">"Round {session.game.round()} of {rounds}"</span>
+    </div>
+    <Tally herd={:slate}/>
+  </section>
+}
+
+view Tally(herd: Herd) {
+  live is_moving = session.game.mover() == herd and not session.game.is_over()
+  live player = match session.night.setup.computer {
+    none => "herd"
+    some(_) if herd == :ochre => "(you)"
+    some(level) => level.label
+  }
+
+  <div class="tally {herd.name}" class.moving={@is_moving}>
+    <strong id="fed-{herd.name}">"{session.game.fed(herd)}"</strong>
+    <span>"{herd.label} {@player}"</span>
+  </div>
+}

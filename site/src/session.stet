@@ -1,0 +1,28 @@
+// The game that's being played. It's kept in the browser, so a reload or a second tab picks it up.
+import storage
+import ./rules/game { Move }
+import ./rules/night { Record }
+
+const pause_before_a_reply = 900ms
+
+live saved = storage.slot("salt-cave", Record {})
+
+pub live night = night.replay(@saved.value)
+pub live game = @night.game
+pub live needs_a_person = @night.needs_a_person()
+
+// Does nothing if the move isn't allowed.
+pub fn play(move: Move) {
+  if not @game.allows(move) { return }
+  var record = @night.record()
+  record.moves.push(move)
+  @saved.set(record)
+}
+
+task reply {
+  run while not @needs_a_person
+  restart on @saved.value
+
+  await sleep(pause_before_a_reply)
+  if @night.automatic_move() is some(move) { play(move) }
+}
