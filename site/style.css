@@ -7,8 +7,8 @@
   --ochre: #f3b970;
   --slate: #a3c6ec;
   --rose: #f7a8ba;
-  --warning: #ffc247;
-  --danger: #ff8672;
+  --amber: #ffc247;
+  --alarm: #ff8672;
   --dim: #b0a4ba;
   --panel: #1f1925;
   --edge: #372d40;
@@ -25,6 +25,7 @@ body { background: #130f17; color: #f1ebf3 }
   margin: 0 auto;
   padding: 10px 6px 24px;
   grid-template-columns: minmax(0, 1fr);
+  background: none;
   outline: none;
 }
 

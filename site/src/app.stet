@@ -1,10 +1,14 @@
 import ./board { Board }
 import ./scoreboard { Scoreboard }
+import ./status { Status }
+import ./toolbar { Toolbar }
 
 view Page() {
   <main class="night dark">
     <header><h1>"Pillars of the Salt Cave"</h1></header>
     <div class="score"><Scoreboard/></div>
     <div class="stage"><Board/></div>
+    <Status/>
+    <Toolbar/>
   </main>
 }

@@ -12,6 +12,8 @@ live moves = session.game.moves()
 live shown = Scene {
   game: session.game,
   moves: @moves,
+  in_danger: session.in_danger,
+  shows_roof: controls.shows_roof,
   leader: controls.leader,
   aim: controls.aim,
   offer: controls.offer,
@@ -20,8 +22,8 @@ live shown = Scene {
 fn animate(canvas: HTMLCanvasElement) {
   var easel = Easel(canvas) else return
   loop {
-    _ = await Window.next_frame()
-    scene.paint(edit easel, @shown)
+    now = await Window.next_frame()
+    scene.paint(edit easel, @shown, now / 1000.0)
   }
 }
 

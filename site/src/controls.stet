@@ -9,6 +9,7 @@ import ./session
 var picked: List<ElephantId?> = [none, none]
 
 pub var aim: Spot? = none
+pub var shows_roof = false
 
 pub live leader: ElephantId? = if session.needs_a_person {
   intent.leading(session.game, @picked[Int(session.game.mover())])
@@ -24,6 +25,8 @@ pub live offer: Move? = if session.needs_a_person and @aim is some(aim) {
 }
 
 pub fn aim_at(spot: Spot?) { @aim = spot }
+
+pub fn toggle_roof() { @shows_roof = not @shows_roof }
 
 pub fn pick(id: ElephantId) { @picked[Int(herds.herd_of(id))] = id }
 

@@ -1,6 +1,6 @@
 // Helpers that use the page as a player does.
 import json
-import test_tabs { BrowserTab, css, open_blank_tab }
+import test_tabs { BrowserTab, TestColor, css, open_blank_tab }
 import ./rules/grid
 import ./rules/night { Record, Setup }
 import ./rules/sketch
@@ -50,3 +50,28 @@ pub fn touch(tab: BrowserTab, tile: Str) {
 pub fn text(tab: BrowserTab, selector: Str) -> Text { tab.texts(css(selector)).join(" | ") }
 
 pub fn score(tab: BrowserTab) -> Text { text(tab, "#fed-ochre, #fed-slate, #round") }
+
+// The color of the canvas at a tile, once it has been painted.
+pub fn color(tab: BrowserTab, tile: Str, dx: F64 = 0.0, dy: F64 = 0.0) -> TestColor {
+  (x, y) = place(tab, tile, dx: dx, dy: dy)
+  tab.color_at(cave, x, y)
+}
+
+// A pillar's lamps, as "g" for green, "a" for amber, "r" for red and "-" for unlit.
+pub fn lamps(tab: BrowserTab, tile: Str, count: Int) -> Text {
+  gap = min(14.0, 84.0 / F64(count))
+  List
+    .filled_by(count, lamp => {
+      seen = color(tab, tile, dx: (F64(lamp) - F64(count - 1) / 2.0) * gap, dy: 35.0)
+      if seen.r < 120 {
+        "-"
+      } else if seen.g > seen.r {
+        "g"
+      } else if seen.g > 150 {
+        "a"
+      } else {
+        "r"
+      }
+    })
+    .join("")
+}

@@ -1,5 +1,6 @@
 // The game that's being played. It's kept in the browser, so a reload or a second tab picks it up.
 import storage
+import ./rules/forecast
 import ./rules/game { Move }
 import ./rules/night { Record }
 
@@ -10,6 +11,7 @@ live saved = storage.slot("salt-cave", Record {})
 pub live night = night.replay(@saved.value)
 pub live game = @night.game
 pub live needs_a_person = @night.needs_a_person()
+pub live in_danger = forecast.in_danger(@game)
 
 // Does nothing if the move isn't allowed.
 pub fn play(move: Move) {

@@ -5,24 +5,51 @@ import ../rules/herds { ElephantId }
 import ./easel { Easel }
 import ./elephant { Pose }
 import ./hints
+import ./roof_marks
+import ./shapes { Pen }
 import ./space { center }
 
 // Everything that's shown, apart from what moves by itself.
-pub data Scene { game: Game, moves: List<Move>, leader: ElephantId?, aim: Spot?, offer: Move? }
+pub data Scene {
+  game: Game,
+  moves: List<Move>,
+  in_danger: List<ElephantId>,
+  leader: ElephantId?,
+  aim: Spot?,
+  offer: Move?,
+  shows_roof: Bool,
+}
 
-pub fn paint(edit easel: Easel, scene: Scene) {
+pub fn paint(edit easel: Easel, scene: Scene, seconds: F64) {
   game = scene.game
   easel.begin(game.cave.terrain, F64(game.turn) / F64(last_turn))
   pen = easel.pen
-  if scene.leader is some(leader) {
-    hints.paint_walks(pen, game, leader, scene.moves)
-    hints.paint_digs(pen, game, scene.moves)
-  }
-
-  if scene.offer is some(:walk(id, goal)) { hints.paint_route(pen, game, id, goal) }
-  if scene.aim is some(aim) { hints.paint_aim(pen, aim) }
+  roof_marks.paint_warnings(pen, game.cave, seconds)
+  if scene.shows_roof { roof_marks.paint_all_threads(pen, game.cave) }
+  paint_hints(pen, scene)
+  paint_gauges(pen, game)
   for id in herds.everyone {
     facing = if herds.herd_of(id) == :ochre { 1.0 } else { -1.0 }
-    elephant.paint(pen, id, Pose { at: center(game.elephants[id].spot), facing })
+    at = center(game.elephants[id].spot)
+    elephant.paint(pen, id, Pose { at, facing })
+    if scene.in_danger.has(id) { roof_marks.paint_alarm(pen, at.plus(0.0, -46.0)) }
+  }
+}
+
+fn paint_hints(pen: Pen, scene: Scene) {
+  if scene.leader is some(leader) {
+    hints.paint_walks(pen, scene.game, leader, scene.moves)
+    hints.paint_digs(pen, scene.game, scene.moves)
+  }
+
+  if scene.offer is some(:walk(id, goal)) { hints.paint_route(pen, scene.game, id, goal) }
+  if scene.aim is some(aim) { hints.paint_aim(pen, aim) }
+}
+
+fn paint_gauges(pen: Pen, game: Game) {
+  for spot, ground in game.cave.terrain {
+    if ground.is_pillar() {
+      roof_marks.paint_gauge(pen, spot, game.cave.loads[spot], ground.strength)
+    }
   }
 }
