@@ -33,6 +33,8 @@ body { background: #130f17; color: #f1ebf3 }
 
 .stage { position: relative }
 
+.notes { display: flex; flex-direction: column; gap: 10px; min-height: 0 }
+
 /* With room, the cave is as large as the window allows, and the rest goes beside it. */
 @media (min-width: 820px) and (orientation: landscape) {
   .night {

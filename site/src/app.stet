@@ -1,4 +1,5 @@
 import ./board { Board }
+import ./scales { Scales }
 import ./scoreboard { Scoreboard }
 import ./status { Status }
 import ./toolbar { Toolbar }
@@ -9,6 +10,7 @@ view Page() {
     <div class="score"><Scoreboard/></div>
     <div class="stage"><Board/></div>
     <Status/>
+    <div class="notes"><Scales/></div>
     <Toolbar/>
   </main>
 }

@@ -17,6 +17,7 @@ live shown = Scene {
   leader: controls.leader,
   aim: controls.aim,
   offer: controls.offer,
+  outlook: controls.outlook,
 }
 
 fn animate(canvas: HTMLCanvasElement) {

@@ -1,4 +1,5 @@
 // What the player has picked, and is pointing at.
+import ./rules/forecast { Forecast }
 import ./rules/game { Move }
 import ./rules/grid { Spot }
 import ./rules/herds { ElephantId }
@@ -20,6 +21,12 @@ pub live leader: ElephantId? = if session.needs_a_person {
 // The move that a press would make.
 pub live offer: Move? = if session.needs_a_person and @aim is some(aim) {
   intent.move_to(session.game, @leader, aim)
+} else {
+  none
+}
+
+pub live outlook: Forecast? = if not session.game.is_over() and @aim is some(aim) {
+  forecast.weigh(session.game, aim)
 } else {
   none
 }

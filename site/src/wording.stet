@@ -1,5 +1,6 @@
 // The sentences that say how a game stands.
-import ./rules/game { last_turn }
+import ./rules/forecast { Forecast }
+import ./rules/game { Game, Move, last_turn }
 import ./rules/grid { Spot }
 import ./rules/herds { ElephantId }
 import ./rules/night { Night }
@@ -36,8 +37,70 @@ pub fn warning(night: Night, in_danger: [ElephantId]) -> Text? {
 }
 
 table timing(is_red: Bool, is_amber: Bool) -> Str? {
-  true | true => "The red roof falls after this move, and the amber after the next."
-  true | false => "The red roof falls after this move."
-  false | true => "The amber roof falls once both herds have moved."
+  true  | true  => "The red roof falls after this move, and the amber after the next."
+  true  | false => "The red roof falls after this move."
+  false | true  => "The amber roof falls once both herds have moved."
   false | false => none
+}
+
+// What a dig would cost, a sentence to a line.
+pub fn costs(game: Game, outlook: Forecast) -> List<Text> {
+  if outlook.buried.is_empty() {
+    is_quiet = game.cave.is_calm() and outlook.cracks().is_empty()
+    return [
+      if is_quiet { "The roof would hold." } else { "It would bring nothing more down tonight." },
+    ]
+  }
+
+  shut_off = outlook.cut_off.size
+  var lines: List<Text> = [
+    "Rubble would fall on {outlook.buried.size.with_noun("tile", "tiles")}, "
+      + "{outlook.tiles_closed - shut_off} of them open"
+      + (if shut_off == 0 { "." } else { ", and shut off {shut_off} more." }),
+  ]
+  if outlook.salt_lost > 0 {
+    lines.push("{outlook.salt_lost} salt would be crushed or shut away.")
+  }
+
+  if not outlook.caught.is_empty() {
+    lines.push("{elephants(outlook.caught)} would have to get clear.")
+  }
+
+  lines
+}
+
+pub fn tile_title(game: Game, spot: Spot) -> Text {
+  ground = game.cave.terrain[spot]
+  what = if game.elephant_at(spot) is some(id) { herds.name(id) } else { ground.label }
+  if ground is :bedrock | :outside { what } else { "{what} at {grid.name(spot)}" }
+}
+
+// How a tile stands toward the roof.
+pub fn tile_detail(game: Game, spot: Spot) -> Text {
+  cave = game.cave
+  ground = cave.terrain[spot]
+  if game.elephant_at(spot) is some(id) and game.is_resting(id) {
+    return "Backed out, and is resting."
+  }
+
+  rock = cave.supports[spot]
+  match ground {
+    :outside => "There's no roof out here."
+    :bedrock => "It carries any load, and can't be dug."
+    :rubble => "Clearing it takes a turn, and feeds nobody."
+    :floor if cave.terrain[rock] == :bedrock => "Its roof rests on bedrock."
+    :floor => "Its roof rests on {grid.name(rock)}."
+    else => "It carries {cave.loads[spot].with_noun("roof tile", "roof tiles")}, and can take {ground.strength}."
+  }
+}
+
+pub fn offer(game: Game, move: Move) -> Text {
+  match move {
+    :dig(id, _) => "{herds.name(id)} can dig it."
+    :walk(id, goal) if forecast.unsafe_floor(game).has(goal) => {
+      "{herds.name(id)} can walk here, but would be in danger."
+    }
+    :walk(id, _) => "{herds.name(id)} can walk here."
+    :wait => ""
+  }
 }

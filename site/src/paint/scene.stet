@@ -1,10 +1,12 @@
 // Paints one frame, layer by layer.
+import ../rules/forecast { Forecast }
 import ../rules/game { Game, Move, last_turn }
 import ../rules/grid { Spot }
 import ../rules/herds { ElephantId }
 import ./easel { Easel }
 import ./elephant { Pose }
 import ./hints
+import ./outlook
 import ./roof_marks
 import ./shapes { Pen }
 import ./space { center }
@@ -17,6 +19,7 @@ pub data Scene {
   leader: ElephantId?,
   aim: Spot?,
   offer: Move?,
+  outlook: Forecast?,
   shows_roof: Bool,
 }
 
@@ -26,6 +29,7 @@ pub fn paint(edit easel: Easel, scene: Scene, seconds: F64) {
   pen = easel.pen
   roof_marks.paint_warnings(pen, game.cave, seconds)
   if scene.shows_roof { roof_marks.paint_all_threads(pen, game.cave) }
+  if scene.outlook is some(forecast) { outlook.paint_losses(pen, forecast) }
   paint_hints(pen, scene)
   paint_gauges(pen, game)
   for id in herds.everyone {
@@ -34,6 +38,8 @@ pub fn paint(edit easel: Easel, scene: Scene, seconds: F64) {
     elephant.paint(pen, id, Pose { at, facing })
     if scene.in_danger.has(id) { roof_marks.paint_alarm(pen, at.plus(0.0, -46.0)) }
   }
+
+  if scene.outlook is some(forecast) { outlook.paint_shifts(pen, forecast) }
 }
 
 fn paint_hints(pen: Pen, scene: Scene) {
@@ -43,7 +49,12 @@ fn paint_hints(pen: Pen, scene: Scene) {
   }
 
   if scene.offer is some(:walk(id, goal)) { hints.paint_route(pen, scene.game, id, goal) }
-  if scene.aim is some(aim) { hints.paint_aim(pen, aim) }
+  aim = scene.aim else return
+  hints.paint_aim(pen, aim)
+  cave = scene.game.cave
+  if cave.terrain[aim] == :floor and scene.offer is none {
+    roof_marks.paint_thread(pen, aim, cave.supports[aim], "#bff0d4", 4.0)
+  }
 }
 
 fn paint_gauges(pen: Pen, game: Game) {

@@ -1,6 +1,6 @@
 // Weighs a mouthful against what it would bring down.
 import ./cave { Cave }
-import ./game { Game }
+import ./game { Game, last_turn }
 import ./grid { Spot, all_spots, neighbors, spot_count }
 import ./ground { Terrain }
 import ./herds { ElephantId }
@@ -37,7 +37,7 @@ pub fn weigh(game: Game, block: Spot) -> Forecast? {
   var dug = cave
   dug.dig(block)
 
-  (spared, fallen) = (settled(cave), settled(dug))
+  (spared, fallen) = (settled(cave, game.turn), settled(dug, game.turn))
   (way_in, way_left) = (routes.steps_from_outside(spared), routes.steps_from_outside(fallen))
   closed = all_spots.filter(tile => way_in[tile] is not none and way_left[tile] is none)
   buried = all_spots.filter(tile => {
@@ -69,19 +69,27 @@ pub fn Forecast.cracks(self) -> List<Spot> {
   @strains.filter(strain => strain.is_too_much()).map(strain => strain.pillar)
 }
 
-// The elephants that will have to back out unless they get clear of the roof that's now cracked.
-pub fn in_danger(game: Game) -> List<ElephantId> {
-  if game.cave.is_calm() { return [] }
-  way_left = routes.steps_from_outside(settled(game.cave))
-  herds.everyone.filter(id => way_left[game.elephants[id].spot] is none)
+// The open floor that the roof which is now cracked will bury or shut off.
+pub fn unsafe_floor(game: Game) -> List<Spot> {
+  if game.is_over() or game.cave.is_calm() { return [] }
+  way_left = routes.steps_from_outside(settled(game.cave, game.turn))
+  all_spots.filter(tile => game.cave.terrain[tile] == :floor and way_left[tile] is none)
 }
 
-// The ground once everything that's going to fall has fallen.
-pub fn settled(take cave: Cave) -> Terrain {
-  loop {
+// The elephants that will have to back out unless they get clear.
+pub fn in_danger(game: Game) -> List<ElephantId> {
+  floor = unsafe_floor(game)
+  herds.everyone.filter(id => floor.has(game.elephants[id].spot))
+}
+
+// The ground once everything has fallen that has time to before the night ends.
+fn settled(take cave: Cave, turn: Int) -> Terrain {
+  for _ in turn..last_turn {
     cave.end_turn()
-    if cave.is_calm() { return cave.terrain }
+    if cave.is_calm() { break }
   }
+
+  cave.terrain
 }
 
 fn is_exposed(way_in: Steps, block: Spot) -> Bool {

@@ -32,6 +32,15 @@ test "a dig isn't blamed for roof that's already falling" {
   expect forecast.buried.is_empty() and forecast.caught.is_empty() and forecast.salt_lost == 0
 }
 
+test "a crack closes nothing if the night ends before it can fall" {
+  late = play(start(), "B9-B8 K9-K8 B8-B9 K8-K9 ".repeat(11))
+  expect forecast_of(play(late, "B9-B8"), "F5").tiles_closed == 11
+  too_late = play(late, "B9-B8 K9-K8")
+  expect forecast_of(too_late, "F5").cracks() == [at("F4")]
+  expect forecast_of(too_late, "F5").tiles_closed == 0
+  expect in_danger(play(too_late, "E5xF5")).is_empty()
+}
+
 test "floor and bedrock have no forecast" {
   expect weigh(start(), at("E4")) is none and weigh(start(), at("A1")) is none
 }

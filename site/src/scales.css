@@ -1,0 +1,59 @@
+.scales {
+  display: flex;
+  flex: none;
+  flex-direction: column;
+  gap: 5px;
+  min-height: 318px;
+  padding: 12px 14px;
+  border: 1px solid var(--edge);
+  border-radius: 14px;
+  background: var(--panel);
+  font-size: 0.85rem;
+  line-height: 1.35;
+  text-align: center;
+}
+
+h2 { margin: 0; font-size: 1.15rem }
+
+p { margin: 0; color: var(--dim) }
+
+.scales > h2 + p { min-height: 2.7em }
+
+ul { margin: 0; padding: 0; list-style: none }
+
+li { margin: 0 }
+
+.balance { display: grid; grid-template-columns: 1fr 1fr; column-gap: 18%; width: 280px; margin: 0 auto }
+
+svg { grid-column: 1 / -1; width: 100%; overflow: visible; fill: #c9b48a; stroke-linecap: round }
+
+.stand, .beam, .cords { fill: none; stroke: #c9b48a; stroke-width: 4 }
+.cords { stroke-width: 1; opacity: 0.6 }
+.beam { transform-origin: 150px 26px }
+.salt, .stone { transform-origin: 0 30px }
+.salt { fill: var(--rose) }
+.stone { fill: #8a746c }
+
+.beam, .pan, .salt, .stone {
+  transition: rotate 0.45s ease-out, translate 0.45s ease-out, scale 0.2s;
+}
+
+.balance p { white-space: nowrap }
+
+strong { color: #f1ebf3; font-size: 1.2rem }
+strong.gain { color: var(--rose) }
+strong.loss { color: var(--alarm) }
+
+.strains, .legend { display: flex; flex-wrap: wrap; justify-content: center; gap: 4px }
+
+.strains li { padding: 1px 8px; border-radius: 99px; background: #17402b; font-size: 0.8rem }
+.strains li.cracks { background: #a82313; font-weight: 600 }
+
+.legend { gap: 12px; margin: 8px 0 2px }
+.legend li { display: flex; align-items: center; gap: 5px }
+.legend b { width: 24px; border-radius: 7px; color: #26242a; line-height: 22px }
+.gray_salt { background: #a3a1a0 }
+.white_salt { background: #e4e9ee }
+.rose_salt { background: #f59db1 }
+
+#offer { display: block; color: #f1ebf3; font-weight: 600 }

@@ -1,0 +1,70 @@
+import test_tabs { css, wait }
+import ./player { click, color, lamps, open_after, point, text }
+
+with test_tabs
+
+test "a rich block is weighed against the tiles that it would close" {
+  tab = open_after("D5-E5 I8-J8")
+  point(tab, "F5")
+  expect text(tab, "#tile, #detail, #offer")
+    == "Rose salt at F5 | It carries 3 roof tiles, and can take 3. | Asha can dig it."
+  expect text(tab, "#gain, #loss") == "+6 salt | 3 tiles closed"
+  expect text(tab, ".strains li") == "F4: 3 → 5 of 4, cracks | F7: 2 → 3 of 5"
+  expect tab.texts(css(".costs li")) == [
+    "Rubble would fall on 5 tiles, 3 of them open.",
+    "3 salt would be crushed or shut away.",
+    "Asha would have to get clear.",
+  ]
+  wait(1s)
+  expect lamps(tab, "F7", 5) == "ggg--"
+  expect color(tab, "F3").r > 130 and color(tab, "G3", dx: 25.0).r < 110
+}
+
+test "the heavier pan hangs lower" {
+  tab = open_after("")
+  for (tile, is_salt_heavier) in [("F5", true), ("D4", false)] {
+    point(tab, tile)
+    wait(1s)
+    expect (tab.attribute(css("#beam"), "style") else "").contains("-") == is_salt_heavier
+  }
+}
+
+// With rubble on B4, C4, D4 and C5, the ways into the back left corner are by E4 and F3. It has six
+// open tiles and 27 salt. D5 would be shut off too, and F4 crushed.
+test "the scales count floor and salt that would be shut off behind the rubble" {
+  tab = open_after("D5xD4 I8-J8 D8-C8 J8-I8")
+  point(tab, "F5")
+  expect text(tab, "#gain, #loss") == "+6 salt | 10 tiles closed"
+  expect tab.texts(css(".costs li"))[..2] == [
+    "Rubble would fall on 5 tiles, 3 of them open, and shut off 7 more.",
+    "30 salt would be crushed or shut away.",
+  ]
+  wait(1s)
+  expect color(tab, "A2", dy: 10.0).g < 130 and color(tab, "L2", dy: 10.0).g > 170
+}
+
+test "a safe dig says so, and one that's out of reach is still weighed" {
+  tab = open_after("")
+  point(tab, "L7")
+  expect text(tab, "#gain, #loss, .costs li") == "+1 salt | 0 tiles closed | The roof would hold."
+  expect text(tab, "#offer") == ""
+}
+
+test "a walk under a cracked roof is offered with a warning" {
+  tab = open_after("D5-E5 I5-G3 E5xF5")
+  point(tab, "F3")
+  expect text(tab, "#detail, #offer")
+    == "Its roof rests on F4. | Tembo can walk here, but would be in danger."
+  point(tab, "G2")
+  expect text(tab, "#offer") == "Tembo can walk here."
+}
+
+test "the scales are emptied by a move, and when the pointer leaves" {
+  tab = open_after("")
+  click(tab, "C6")
+  expect tab.is_visible("Weigh a mouthful")
+  point(tab, "J6")
+  expect not tab.is_visible("Weigh a mouthful")
+  tab.hover(css("h1"))
+  expect tab.is_visible("Weigh a mouthful")
+}
