@@ -2,16 +2,20 @@
 import browser
 import ./controls
 import ./paint/easel { Easel }
+import ./paint/herd_poses
 import ./paint/scene { Scene }
 import ./paint/space
 import ./rules/grid { Spot }
 import ./session
 
 live moves = session.game.moves()
+live facings = herd_poses.facings(session.night.turns)
 
 live shown = Scene {
   game: session.game,
   moves: @moves,
+  playback: session.playback,
+  facings: @facings,
   in_danger: session.in_danger,
   shows_roof: controls.shows_roof,
   leader: controls.leader,
@@ -20,11 +24,28 @@ live shown = Scene {
   outlook: controls.outlook,
 }
 
+// Between moves only ears and trunks stir, and half the frames are enough for that.
+const idle_frame_ms = 30.0
+
 fn animate(canvas: HTMLCanvasElement) {
   var easel = Easel(canvas) else return
+  var turn = session.game.turn
+  var moved_at: F64? = none
+  var painted_at = 0.0
   loop {
     now = await Window.next_frame()
-    scene.paint(edit easel, @shown, now / 1000.0)
+    if session.game.turn != turn {
+      moved_at = if session.game.turn > turn { now } else { none }
+      turn = session.game.turn
+    }
+
+    since_move = moved_at.map(then => (now - then) / 1000.0) else scene.long_ago
+    if Window.matches_media("(prefers-reduced-motion: reduce)") {
+      scene.paint(edit easel, @shown, 0.0, scene.long_ago)
+    } else if since_move < 4.0 or now - painted_at >= idle_frame_ms {
+      scene.paint(edit easel, @shown, now / 1000.0, since_move)
+      painted_at = now
+    }
   }
 }
 

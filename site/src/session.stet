@@ -1,16 +1,18 @@
 // The game that's being played. It's kept in the browser, so a reload or a second tab picks it up.
 import storage
+import ./paint/playback { Playback }
 import ./rules/forecast
 import ./rules/game { Move }
 import ./rules/night { Record }
 
-const pause_before_a_reply = 900ms
+const pause_before_a_reply = 450ms
 
 live saved = storage.slot("salt-cave", Record {})
 
 pub live night = night.replay(@saved.value)
 pub live game = @night.game
 pub live needs_a_person = @night.needs_a_person()
+pub live playback: Playback? = @night.turns.last().map(turn => Playback(turn))
 pub live in_danger = forecast.in_danger(@game)
 
 // Does nothing if the move isn't allowed.
@@ -25,6 +27,6 @@ task reply {
   run while not @needs_a_person
   restart on @saved.value
 
-  await sleep(pause_before_a_reply)
+  await sleep((@playback?.duration() else 0s) + pause_before_a_reply)
   if @night.automatic_move() is some(move) { play(move) }
 }

@@ -20,7 +20,7 @@ pub fn Easel.new(canvas: HTMLCanvasElement) -> Easel? {
 }
 
 // Starts a frame with the backdrop, and leaves the pen working in the picture's units.
-pub fn Easel.begin(edit self, terrain: Terrain, dawn: F64) {
+pub fn Easel.begin(edit self, terrain: Terrain, dawn: F64, tremor: F64) {
   @fit()
   if @painted != (terrain, dawn) {
     use_picture_units(@spare_pen)
@@ -29,6 +29,7 @@ pub fn Easel.begin(edit self, terrain: Terrain, dawn: F64) {
   }
 
   use_picture_units(@pen)
+  @pen.translate(0, tremor)
   @pen.draw_image(@spare, space.left, space.top, space.width, space.height)
 }
 

@@ -1,12 +1,17 @@
 // Paints one frame, layer by layer.
+import ../rules/cave { Cave }
 import ../rules/forecast { Forecast }
 import ../rules/game { Game, Move, last_turn }
 import ../rules/grid { Spot }
+import ../rules/ground { Terrain }
 import ../rules/herds { ElephantId }
 import ./easel { Easel }
+import ./effects
 import ./elephant { Pose }
+import ./herd_poses
 import ./hints
 import ./outlook
+import ./playback { Playback }
 import ./roof_marks
 import ./shapes { Pen }
 import ./space { center }
@@ -15,6 +20,8 @@ import ./space { center }
 pub data Scene {
   game: Game,
   moves: List<Move>,
+  playback: Playback?,
+  facings: List<F64>,
   in_danger: List<ElephantId>,
   leader: ElephantId?,
   aim: Spot?,
@@ -23,20 +30,51 @@ pub data Scene {
   shows_roof: Bool,
 }
 
-pub fn paint(edit easel: Easel, scene: Scene, seconds: F64) {
+// A time since the last move by which all its dust has settled.
+pub const long_ago = 1000.0
+
+pub fn paint(edit easel: Easel, scene: Scene, seconds: F64, since_move: F64) {
+  dawn = F64(scene.game.turn) / F64(last_turn)
+  tremor = scene.playback.map(playback => effects.tremor(playback, since_move)) else 0.0
+  if scene.playback is some(playback) and since_move < playback.ends() {
+    easel.begin(playback.terrain_at(since_move), dawn, tremor)
+    paint_action(easel.pen, scene, playback, seconds, since_move)
+  } else {
+    easel.begin(scene.game.cave.terrain, dawn, tremor)
+    paint_position(easel.pen, scene, seconds)
+  }
+
+  if scene.playback is some(playback) { effects.paint_turn(easel.pen, playback, since_move) }
+}
+
+// The last turn, partway through.
+fn paint_action(pen: Pen, scene: Scene, playback: Playback, seconds: F64, time: F64) {
+  before = playback.turn.before
+  roof_marks.paint_warnings(pen, before.cave, seconds)
+  if scene.shows_roof { roof_marks.paint_all_threads(pen, before.cave) }
+  paint_gauges(pen, before.cave, playback.terrain_at(time))
+  for id in herds.everyone {
+    standing = herd_poses.at_rest(before, id, scene.facings[id], seconds)
+    has_arrived = playback.turn.move.elephant() == id and time >= playback.move_ends()
+    at = if has_arrived { center(scene.game.elephants[id].spot) } else { standing.at }
+    elephant.paint(pen, id, herd_poses.during(playback, id, Pose { ..standing, at }, time))
+  }
+}
+
+// The game as it stands, with whatever helps to choose the next move.
+fn paint_position(pen: Pen, scene: Scene, seconds: F64) {
   game = scene.game
-  easel.begin(game.cave.terrain, F64(game.turn) / F64(last_turn))
-  pen = easel.pen
+  effects.paint_glints(pen, game.cave.terrain, seconds)
   roof_marks.paint_warnings(pen, game.cave, seconds)
   if scene.shows_roof { roof_marks.paint_all_threads(pen, game.cave) }
   if scene.outlook is some(forecast) { outlook.paint_losses(pen, forecast) }
   paint_hints(pen, scene)
-  paint_gauges(pen, game)
+  paint_gauges(pen, game.cave, game.cave.terrain)
   for id in herds.everyone {
-    facing = if herds.herd_of(id) == :ochre { 1.0 } else { -1.0 }
-    at = center(game.elephants[id].spot)
-    elephant.paint(pen, id, Pose { at, facing })
-    if scene.in_danger.has(id) { roof_marks.paint_alarm(pen, at.plus(0.0, -46.0)) }
+    pose = herd_poses.at_rest(game, id, scene.facings[id], seconds)
+    elephant.paint(pen, id, pose)
+    if pose.is_asleep { effects.paint_snore(pen, pose.at, seconds) }
+    if scene.in_danger.has(id) { roof_marks.paint_alarm(pen, pose.at.plus(0.0, -46.0)) }
   }
 
   if scene.outlook is some(forecast) { outlook.paint_shifts(pen, forecast) }
@@ -57,10 +95,10 @@ fn paint_hints(pen: Pen, scene: Scene) {
   }
 }
 
-fn paint_gauges(pen: Pen, game: Game) {
-  for spot, ground in game.cave.terrain {
+fn paint_gauges(pen: Pen, cave: Cave, shown: Terrain) {
+  for spot, ground in shown {
     if ground.is_pillar() {
-      roof_marks.paint_gauge(pen, spot, game.cave.loads[spot], ground.strength)
+      roof_marks.paint_gauge(pen, spot, cave.loads[spot], ground.strength)
     }
   }
 }

@@ -2,7 +2,8 @@
 // nothing that's saved can break the rules.
 import json { Json }
 import ./game { Game, Move }
-import ./herds { Herd }
+import ./grid { Spot, all_spots }
+import ./herds { ElephantId, Herd }
 import ./maps { Site }
 import ./opponent { Level }
 
@@ -12,6 +13,22 @@ pub data Setup is Json { site: Site = :kitum, seed: u32 = 0, computer: Level? = 
 pub data Record is Json { setup: Setup = Setup {}, moves: List<Move> = [] }
 
 pub data Turn { before: Game, move: Move, after: Game }
+
+// The tiles that turned to rubble.
+pub fn Turn.fallen(self) -> List<Spot> {
+  all_spots.filter(tile => @before.cave.warnings[tile] == :sagging)
+}
+
+// The pillars that cracked.
+pub fn Turn.cracked(self) -> List<Spot> {
+  cave = @after.cave
+  all_spots.filter(tile => cave.warnings[tile] == :cracked and cave.terrain[tile].is_pillar())
+}
+
+// The elephants that backed out.
+pub fn Turn.retreated(self) -> List<ElephantId> {
+  herds.everyone.filter(id => @after.elephants[id].rests_until > @before.elephants[id].rests_until)
+}
 
 pub data Night { setup: Setup, turns: List<Turn>, game: Game }
 
