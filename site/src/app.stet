@@ -1,4 +1,5 @@
 import ./board { Board }
+import ./journal { Journal }
 import ./scales { Scales }
 import ./scoreboard { Scoreboard }
 import ./status { Status }
@@ -10,7 +11,7 @@ view Page() {
     <div class="score"><Scoreboard/></div>
     <div class="stage"><Board/></div>
     <Status/>
-    <div class="notes"><Scales/></div>
+    <div class="notes"><Scales/><Journal/></div>
     <Toolbar/>
   </main>
 }

@@ -79,3 +79,10 @@ test "the game goes on when it can't be saved" {
   for tile in ["C6", "I4"] { click(tab, tile) }
   expect score(tab) == "3 | Round 2 of 24 | 1"
 }
+
+test "the moves are listed with the newest first" {
+  tab = open_after("D5-E5 K6xJ6")
+  click(tab, "F5")
+  expect tab.texts(css("[role=log] li"))
+    == ["Asha eats 6 salt at F5. F4 cracks!", "Pili eats 3 salt at J6.", "Asha walks to E5."]
+}

@@ -1,0 +1,57 @@
+// Tells what happened on each turn.
+import ./rules/forecast
+import ./rules/grid
+import ./rules/herds { Herd }
+import ./rules/night { Night, Turn }
+import ./wording
+
+pub data Entry { key turn: Int, herd: Herd, text: Text }
+
+// The newest comes first.
+pub fn entries(night: Night) -> List<Entry> {
+  night.turns.reversed().map(turn => {
+    herd = turn.before.mover()
+    reason = if night.setup.is_played_by_hand(herd) { none } else { passed_up(turn) }
+    sentences = [some(deed(turn)), reason, collapse(turn), retreat(turn), cracking(turn)]
+    Entry { turn: turn.before.turn, herd, text: sentences.filter_map(it => it).join(" ") }
+  })
+}
+
+fn deed(turn: Turn) -> Text {
+  salt = turn.before.mouthful(turn.move)
+  match turn.move {
+    :walk(id, goal) => "{herds.name(id)} walks to {grid.name(goal)}."
+    :dig(id, block) if salt == 0 => "{herds.name(id)} clears {grid.name(block)}."
+    :dig(id, block) => "{herds.name(id)} eats {salt} salt at {grid.name(block)}."
+    :wait => "{turn.before.mover().label} has to wait."
+  }
+}
+
+// The richest mouthful that the herd could have had instead, of those that would crack a pillar.
+fn passed_up(turn: Turn) -> Text? {
+  game = turn.before
+  richer = game.moves().filter_map(move => {
+    :dig(_, block) = move else return none
+    if game.mouthful(move) > game.mouthful(turn.move) { forecast.weigh(game, block) } else { none }
+  })
+
+  best = try richer.filter(it => not it.cracks().is_empty()).max_by(it => it.salt)
+  "The {best.salt} at {grid.name(best.block)} would have overloaded {wording.tiles(best.cracks())}."
+}
+
+fn collapse(turn: Turn) -> Text? {
+  count = turn.fallen().size
+  if count == 0 { none } else { "Rubble falls on {count.with_noun("tile", "tiles")}." }
+}
+
+fn retreat(turn: Turn) -> Text? {
+  ids = turn.retreated()
+  if ids.is_empty() { return none }
+  "{wording.elephants(ids)} {if ids.size == 1 { "backs" } else { "back" }} out."
+}
+
+fn cracking(turn: Turn) -> Text? {
+  pillars = turn.cracked()
+  if pillars.is_empty() { return none }
+  "{wording.tiles(pillars)} {if pillars.size == 1 { "cracks" } else { "crack" }}!"
+}
