@@ -3,7 +3,7 @@ import storage
 import ./paint/playback { Playback }
 import ./rules/forecast
 import ./rules/game { Move }
-import ./rules/night { Record }
+import ./rules/night { Record, Setup }
 
 const pause_before_a_reply = 450ms
 
@@ -22,6 +22,14 @@ pub fn play(move: Move) {
   record.moves.push(move)
   @saved.set(record)
 }
+
+pub live can_undo = @night.undone() is not none
+
+pub fn undo() {
+  if @night.undone() is some(record) { @saved.set(record) }
+}
+
+pub fn start(setup: Setup) { @saved.set(Record { setup }) }
 
 task reply {
   run while not @needs_a_person

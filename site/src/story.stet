@@ -1,5 +1,6 @@
 // Tells what happened on each turn.
 import ./rules/forecast
+import ./rules/game { Game }
 import ./rules/grid
 import ./rules/herds { Herd }
 import ./rules/night { Night, Turn }
@@ -54,4 +55,22 @@ fn cracking(turn: Turn) -> Text? {
   pillars = turn.cracked()
   if pillars.is_empty() { return none }
   "{wording.tiles(pillars)} {if pillars.size == 1 { "cracks" } else { "crack" }}!"
+}
+
+pub fn verdict(game: Game) -> Text {
+  winner = game.leader() else return "The herds are equally well fed"
+  "The {winner.label} herd is better fed"
+}
+
+pub fn summary(night: Night) -> Text {
+  falls = night.turns.count(turn => not turn.fallen().is_empty())
+  roof = if falls == 0 {
+    "The roof held all night"
+  } else if falls == 1 {
+    "The roof fell once"
+  } else {
+    "The roof fell {falls} times"
+  }
+
+  "{roof}, and {night.game.cave.salt_left()} salt is left in the walls."
 }

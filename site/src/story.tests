@@ -32,3 +32,8 @@ test "the computer says which richer block would have overloaded a pillar" {
     == "Pili eats 3 salt at L6. The 6 at F5 would have overloaded F4."
   expect told("B6xA6 K6xL6")[0] == "Pili eats 3 salt at L6."
 }
+
+test "the summary counts falls, and the salt that was neither eaten nor crushed" {
+  expect summary(night_of("B6-E6 G5xF5 B9-B8 K6xL6", Setup {}))
+    == "The roof fell once, and 14 salt is left in the walls."
+}

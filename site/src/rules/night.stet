@@ -62,3 +62,12 @@ pub fn Night.automatic_move(self) -> Move? {
   if @setup.is_played_by_hand(@game.mover()) { return none }
   opponent.choose(@game, try @setup.computer)?.move
 }
+
+// The game as it was before the last move that a person chose, or none if they've made none.
+pub fn Night.undone(self) -> Record? {
+  last_choice = try @turns.find_last_where(turn => {
+    @setup.is_played_by_hand(turn.before.mover()) and turn.move != :wait
+  })
+
+  Record { setup: @setup, moves: @turns[..last_choice].map(turn => turn.move) }
+}

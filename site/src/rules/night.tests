@@ -20,3 +20,12 @@ test "the computer moves only for the slate herd, and only if it was asked to pl
   shared = replay(Record { setup: Setup { computer: none }, moves: opening[..1] })
   expect shared.needs_a_person() and shared.automatic_move() is none
 }
+
+test "undo goes back to a person's last choice" {
+  expect replay(Record {}).undone() is none
+  expect replay(Record { moves: opening }).undone()?.moves == opening[..2].list()
+  expect replay(Record { moves: opening[..2] }).undone()?.moves == List<Move>()
+
+  shared = Record { setup: Setup { computer: none }, moves: opening[..2] }
+  expect replay(shared).undone()?.moves == opening[..1].list()
+}

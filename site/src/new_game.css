@@ -1,0 +1,21 @@
+h2 { margin: 0; font-family: var(--font-heading); font-size: 1.5rem }
+
+fieldset { display: grid; grid-template-columns: 1fr 1fr; gap: 8px; padding: 0; border: 0 }
+
+label {
+  display: flex;
+  align-items: start;
+  gap: 8px;
+  padding: 9px 10px;
+  border: 1px solid var(--edge);
+  border-radius: 10px;
+  cursor: pointer;
+}
+
+label:has(:checked) { border-color: var(--rose); background: #f7a8ba18 }
+
+input { flex: none; margin-top: 3px }
+
+small { display: block; color: var(--dim); font-weight: 400; line-height: 1.3 }
+
+p { margin: 0; color: var(--amber) }

@@ -1,0 +1,73 @@
+// Asks for a cave and an opponent.
+import widgets/dialog
+import ./rules/maps { Site }
+import ./rules/night { Setup }
+import ./rules/opponent { Level }
+import ./session
+
+pub view NewGame(on.close) {
+  var site = session.night.setup.site
+  var computer: Level? = session.night.setup.computer
+
+  fn begin() {
+    session.start(Setup { site: @site, seed: u32(Random.below(1_000_000)), computer: @computer })
+    on.close()
+  }
+
+  <dialog.Dialog aria-label="New game" on.close={on.close()}>
+    <form on.submit={begin()}>
+      <h2>"A new night"</h2>
+      <fieldset>
+        <legend>"Cave"</legend>
+        for choice in Site.all {
+          <Choice
+            group="cave"
+            title={choice.label}
+            blurb={choice.blurb}
+            is_chosen={@site == choice}
+            on.choose={@site = choice}
+          />
+        }
+      </fieldset>
+      <fieldset>
+        <legend>"The Slate herd is led by"</legend>
+        for level in Level.all {
+          <Choice
+            group="rival"
+            title={level.label}
+            blurb={level.blurb}
+            is_chosen={@computer == level}
+            on.choose={@computer = level}
+          />
+        }
+        <Choice
+          group="rival"
+          title="A friend"
+          blurb="Take turns on this screen."
+          is_chosen={@computer is none}
+          on.choose={@computer = none}
+        />
+      </fieldset>
+      if session.can_undo and not session.game.is_over() {
+        <p>"This ends the game that you're playing."</p>
+      }
+      <footer>
+        <button type="button" on.click={on.close()}>"Cancel"</button>
+        <button class="primary">"Enter the cave"</button>
+      </footer>
+    </form>
+  </dialog.Dialog>
+}
+
+view Choice(group: Literal, title: Str, blurb: Str, is_chosen: Bool, on.choose) {
+  <label>
+    <input
+      type="radio"
+      name={group}
+      aria-label={title}
+      checked={is_chosen}
+      on.change={on.choose()}
+    />
+    <span><b>{title}</b><small>{blurb}</small></span>
+  </label>
+}

@@ -1,0 +1,41 @@
+import test_tabs { css, wait }
+import ./player { click, open_after, score, text }
+import ./rules/night { Setup }
+
+with test_tabs
+
+// Twenty-two rounds in which nothing is eaten.
+fn idling() -> Text { "D8-C8 I8-J8 C8-D8 J8-I8 ".repeat(11) }
+
+test "the better-fed herd wins when the last round ends" {
+  tab = open_after(idling() + "B6xA6 I8-J8 D8-C8")
+  expect tab.count(css(".result")) == 0
+  click(tab, "J6")
+  wait(3s)
+  expect text(tab, ".result h2, .result p")
+    == "The Slate herd is better fed | 1 to 3 | The roof held all night, and 130 salt is left in the walls."
+  tab.click("See the cave")
+  click(tab, "C6")
+  expect score(tab) == "1 | Round 24 of 24 | 3" and tab.count(css(".result")) == 0
+}
+
+test "equal herds draw, and can play again" {
+  tab = open_after(idling() + "B6xA6 K6xL6 D8-C8 I8-J8")
+  wait(3s)
+  expect text(tab, ".result h2") == "The herds are equally well fed"
+  tab.click("Play again")
+  tab.click("Enter the cave")
+  expect score(tab) == "0 | Round 1 of 24 | 0" and tab.count(css(".result")) == 0
+}
+
+test "undo takes back the computer's reply too, or stops it from coming" {
+  tab = open_after("", setup: Setup {})
+  for thinking in [4s, 0s] {
+    expect tab.is_disabled("Undo")
+    click(tab, "C6")
+    wait(thinking)
+    tab.click("Undo")
+    wait(4s)
+    expect score(tab) == "0 | Round 1 of 24 | 0" and tab.count(css("[role=log] li")) == 0
+  }
+}
