@@ -1,4 +1,7 @@
+import widgets/shortcuts
 import ./board { Board }
+import ./commands
+import ./help { Help }
 import ./journal { Journal }
 import ./new_game { NewGame }
 import ./result { Result }
@@ -8,19 +11,23 @@ import ./session
 import ./status { Status }
 import ./toolbar { Toolbar }
 
-var is_choosing = false
+var listener = shortcuts.Listener()
 
 view Page() {
-  <main class="night dark">
+  <main
+    class="night dark"
+    on.keydown={if @listener.press(event, commands.all) is some(action) { commands.run(action) }}
+  >
     <header><h1>"Pillars of the Salt Cave"</h1></header>
     <Scoreboard/>
     <div class="stage">
       <Board/>
-      if session.game.is_over() { <Result on.new_game={@is_choosing = true}/> }
+      if session.game.is_over() { <Result on.new_game={commands.run(:new_game)}/> }
     </div>
     <Status/>
     <div class="notes"><Scales/><Journal/></div>
-    <Toolbar on.new_game={@is_choosing = true}/>
-    if @is_choosing { <NewGame on.close={@is_choosing = false}/> }
+    <Toolbar/>
+    if commands.open_dialog == :new_game { <NewGame on.close={commands.close_dialog()}/> }
+    if commands.open_dialog == :help { <Help on.close={commands.close_dialog()}/> }
   </main>
 }

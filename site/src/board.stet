@@ -63,10 +63,19 @@ fn click(event: PointerEvent) {
   if spot_of(event) is some(spot) { controls.press(spot) }
 }
 
+fn press_key(event: KeyEvent) {
+  if event.key is not "Enter" | " " { return }
+  event.prevent_default()
+  if controls.aim is some(aim) { controls.press(aim) }
+}
+
 pub view Board() {
   <canvas
-    role="img"
-    aria-label="The cave"
+    id="cave"
+    role="application"
+    tabindex="0"
+    aria-label="The cave. Aim with the arrow keys, and press Enter to walk or dig."
+    on.keydown={press_key(event)}
     class.can-move={controls.offer is not none}
     on.mount={await animate(element)}
     on.pointermove={hover(event)}

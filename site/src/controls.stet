@@ -4,6 +4,7 @@ import ./rules/game { Move }
 import ./rules/grid { Spot }
 import ./rules/herds { ElephantId }
 import ./rules/intent
+import ./rules/opponent
 import ./session
 
 // The elephant that each herd last picked or moved.
@@ -36,6 +37,31 @@ pub fn aim_at(spot: Spot?) { @aim = spot }
 pub fn toggle_roof() { @shows_roof = not @shows_roof }
 
 pub fn pick(id: ElephantId) { @picked[Int(herds.herd_of(id))] = id }
+
+pub fn pick_next() {
+  current = @leader else return
+  able = herds.everyone.filter(id => session.game.can_act(id))
+  next = able.first_where(id => id > current) else able[0]
+  pick(next)
+  @aim = session.game.elephants[next].spot
+}
+
+// With nothing aimed at, the step is taken from the leading elephant.
+pub fn move_aim(across: Int, down: Int) {
+  from = @aim else session.game.elephants[@leader else 0].spot
+  x = (grid.column(from) + across).clamp(1, grid.columns - 2)
+  y = (grid.row(from) + down).clamp(1, grid.rows - 1)
+  @aim = grid.spot_at(x, y)
+}
+
+// Aims at the move that the strongest opponent would make.
+pub fn suggest() {
+  if not session.needs_a_person { return }
+  if opponent.choose(session.game, :matriarch)?.move is some(:walk(id, spot) | :dig(id, spot)) {
+    pick(id)
+    @aim = spot
+  }
+}
 
 // A move is made only once it has been aimed at, so its forecast is always shown first. A mouse
 // aims by hovering, and a finger with its first tap.

@@ -1,15 +1,20 @@
 import icons { Icon }
+import ./commands { run }
 import ./controls
 import ./session
 
-pub view Toolbar(on.new_game) {
+pub view Toolbar() {
   <div class="tools">
-    <button class="ghost" on.click={on.new_game()}><Icon name={icons.moon_star}/>"New"</button>
-    <button class="ghost" disabled={not session.can_undo} on.click={session.undo()}>
+    <button class="ghost" on.click={run(:new_game)}><Icon name={icons.moon_star}/>"New"</button>
+    <button class="ghost" disabled={not session.can_undo} on.click={run(:undo)}>
       <Icon name={icons.undo_2}/>"Undo"
     </button>
-    <button class="ghost" aria-pressed={controls.shows_roof} on.click={controls.toggle_roof()}>
+    <button class="ghost" disabled={not session.needs_a_person} on.click={run(:hint)}>
+      <Icon name={icons.lightbulb}/>"Hint"
+    </button>
+    <button class="ghost" aria-pressed={controls.shows_roof} on.click={run(:roof)}>
       <Icon name={icons.waypoints}/>"Roof"
     </button>
+    <button class="ghost" on.click={run(:help)}><Icon name={icons.book_open}/>"Rules"</button>
   </div>
 }

@@ -1,0 +1,62 @@
+import test_tabs { BrowserTab, css, wait }
+import ./player { open_after, score, text }
+import ./rules/night { Setup }
+
+with test_tabs
+
+fn press_all(tab: BrowserTab, keys: Str) {
+  for key in keys.words() { tab.press(key) }
+}
+
+test "a game can be played with keys alone" {
+  tab = open_after("")
+  press_all(tab, "right enter e right space right enter")
+  expect text(tab, "[role=log] li")
+    == "Asha eats 6 salt at F5. F4 cracks! | Pili eats 1 salt at L6. | Asha walks to E5."
+  tab.press("u")
+  expect score(tab) == "0 | Round 2 of 24 | 1"
+}
+
+test "the aim stays in the picture, and Escape drops it" {
+  tab = open_after("")
+  press_all(tab, "left ".repeat(6))
+  expect text(tab, "#tile") == "White salt at A5"
+  press_all(tab, "escape enter")
+  expect text(tab, "#tile") == "" and score(tab) == "0 | Round 1 of 24 | 0"
+}
+
+test "Enter goes to the cave after aiming, and not to the last button" {
+  tab = open_after("")
+  tab.click("Roof")
+  press_all(tab, "up enter")
+  expect score(tab) == "1 | Round 1 of 24 | 0"
+  expect tab.attribute("Roof", "aria-pressed") == "true"
+}
+
+test "keys don't reach the game while the rules are open" {
+  tab = open_after("B6xC6")
+  tab.press("?")
+  expect tab.is_visible("How to play")
+  press_all(tab, "u escape")
+  expect not tab.is_visible("How to play") and score(tab) == "3 | Round 1 of 24 | 0"
+}
+
+test "a hint aims at a move without making it, and isn't given on the computer's turn" {
+  tab = open_after("", setup: Setup {})
+  tab.click("Hint")
+  expect text(tab, "#offer").contains(" can ") and tab.count(css("[role=log] li")) == 0
+  tab.press("enter")
+  expect tab.count(css("[role=log] li")) == 1 and tab.is_disabled("Hint")
+}
+
+test "a whole night can be played on hints, and they beat the calf" {
+  set_time_limit(180s)
+  tab = open_after("", setup: Setup {})
+  tab.set_frame_rate(1)
+  for _ in 0..24 {
+    press_all(tab, "h enter")
+    wait(6s)
+  }
+
+  expect text(tab, ".result h2") == "The Ochre herd is better fed"
+}
