@@ -86,3 +86,11 @@ test "the moves are listed with the newest first" {
   expect tab.texts(css("[role=log] li"))
     == ["Asha eats 6 salt at F5. F4 cracks!", "Pili eats 3 salt at J6.", "Asha walks to E5."]
 }
+
+test "sound can be turned off, and stays off" {
+  tab = open_after("")
+  expect tab.attribute("Sound", "aria-pressed") == "true"
+  tab.click("Sound")
+  tab.reload()
+  expect tab.attribute("Sound", "aria-pressed") == "false"
+}

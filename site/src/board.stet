@@ -7,6 +7,7 @@ import ./paint/scene { Scene }
 import ./paint/space
 import ./rules/grid { Spot }
 import ./session
+import ./sound
 
 live moves = session.game.moves()
 live facings = herd_poses.facings(session.night.turns)
@@ -60,12 +61,14 @@ fn hover(event: PointerEvent) {
 fn click(event: PointerEvent) {
   // The second half of a double click would make a second move.
   if event.click_count > 1 and not event.touch { return }
+  sound.wake()
   if spot_of(event) is some(spot) { controls.press(spot) }
 }
 
 fn press_key(event: KeyEvent) {
   if event.key is not "Enter" | " " { return }
   event.prevent_default()
+  sound.wake()
   if controls.aim is some(aim) { controls.press(aim) }
 }
 

@@ -2,8 +2,18 @@
 import widgets/shortcuts { Command }
 import ./controls
 import ./session
+import ./sound
 
-pub type Action = step(Int, Int) | next_elephant | cancel | undo | hint | roof | new_game | help
+pub type Action =
+  | step(Int, Int)
+  | next_elephant
+  | cancel
+  | undo
+  | hint
+  | roof
+  | mute
+  | new_game
+  | help
 
 pub type Dialog = new_game | help
 
@@ -19,6 +29,7 @@ pub const all: List<Command<Action>> = [
   Command { id: Action.undo, label: "Undo", keys: "u" },
   Command { id: Action.hint, label: "Hint", keys: "h" },
   Command { id: Action.roof, label: "Show where the roof rests", keys: "r" },
+  Command { id: Action.mute, label: "Sound on or off", keys: "s" },
   Command { id: Action.new_game, label: "New game", keys: "n" },
   Command { id: Action.help, label: "Rules", keys: "?" },
 ]
@@ -31,6 +42,7 @@ pub fn run(action: Action) {
     :undo => session.undo()
     :hint => controls.suggest()
     :roof => controls.toggle_roof()
+    :mute => sound.toggle()
     :new_game => @open_dialog = :new_game
     :help => @open_dialog = :help
   }

@@ -2,6 +2,7 @@ import icons { Icon }
 import ./commands { run }
 import ./controls
 import ./session
+import ./sound
 
 pub view Toolbar() {
   <div class="tools">
@@ -14,6 +15,9 @@ pub view Toolbar() {
     </button>
     <button class="ghost" aria-pressed={controls.shows_roof} on.click={run(:roof)}>
       <Icon name={icons.waypoints}/>"Roof"
+    </button>
+    <button class="ghost" aria-pressed={sound.is_on} on.click={run(:mute)}>
+      <Icon name={if sound.is_on { icons.volume_2 } else { icons.volume_x }}/>"Sound"
     </button>
     <button class="ghost" on.click={run(:help)}><Icon name={icons.book_open}/>"Rules"</button>
   </div>
