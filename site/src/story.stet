@@ -10,12 +10,24 @@ pub data Entry { key turn: Int, herd: Herd, text: Text }
 
 // The newest comes first.
 pub fn entries(night: Night) -> List<Entry> {
-  night.turns.reversed().map(turn => {
+  var told = List<Entry>()
+  var last_reason: Text? = none
+  for turn in night.turns {
     herd = turn.before.mover()
     reason = if night.setup.is_played_by_hand(herd) { none } else { passed_up(turn) }
-    sentences = [some(deed(turn)), reason, collapse(turn), retreat(turn), cracking(turn)]
-    Entry { turn: turn.before.turn, herd, text: sentences.filter_map(it => it).join(" ") }
-  })
+
+    // A block can be passed up for many turns in a row, and once is enough to say so.
+    news = if reason == last_reason { none } else { reason }
+    if reason is not none { last_reason = reason }
+    sentences = [some(deed(turn)), news, collapse(turn), retreat(turn), cracking(turn)]
+    told.push(Entry {
+      turn: turn.before.turn,
+      herd,
+      text: sentences.filter_map(it => it).join(" "),
+    })
+  }
+
+  told.reversed()
 }
 
 fn deed(turn: Turn) -> Text {

@@ -30,6 +30,7 @@ test "a collapse is told from its crack to its clearing" {
 test "the computer says which richer block would have overloaded a pillar" {
   expect told("B6xA6 K6xL6", setup: Setup {})[0]
     == "Pili eats 3 salt at L6. The 6 at F5 would have overloaded F4."
+  expect told("B6xA6 K6xL6 B9-B8 K6-K7", setup: Setup {})[0] == "Pili walks to K7."
   expect told("B6xA6 K6xL6")[0] == "Pili eats 3 salt at L6."
 }
 
