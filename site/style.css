@@ -17,6 +17,8 @@
 
 body { background: #130f17; color: #f1ebf3 }
 
+dialog { border-color: var(--edge); background: var(--panel) }
+
 /* On a phone everything is in one column, with the cave near the top. */
 .night {
   display: grid;
@@ -39,16 +41,18 @@ body { background: #130f17; color: #f1ebf3 }
 @media (min-width: 820px) and (orientation: landscape) {
   .night {
     --cave-width: min((100dvh - 32px) * 1300 / 1080, 100vw - 400px);
+    --journal-height: none;
     grid-template-columns: var(--cave-width) 340px;
     grid-template-rows: auto auto auto minmax(0, 1fr) auto;
     gap: 12px 20px;
     place-content: center;
     max-width: none;
-    height: 100dvh;
+    height: max(100dvh, 620px);
     padding: 16px;
   }
 
   .night > * { grid-column: 2 }
-  .night > .stage { grid-area: 1 / 1 / -1 / 2; align-self: center }
+  .night > .stage { position: sticky; inset-block: 16px; grid-area: 1 / 1 / -1 / 2; align-self: center }
+  .notes { overflow-y: auto; scrollbar-width: thin }
   .night h1 { font-size: 1.65rem }
 }

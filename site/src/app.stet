@@ -25,7 +25,10 @@ view Page() {
       if session.game.is_over() { <Result on.new_game={commands.run(:new_game)}/> }
     </div>
     <Status/>
-    <div class="notes"><Scales/><Journal/></div>
+    <div class="notes">
+      if not session.game.is_over() { <Scales/> }
+      <Journal/>
+    </div>
     <Toolbar/>
     if commands.open_dialog == :new_game { <NewGame on.close={commands.close_dialog()}/> }
     if commands.open_dialog == :help { <Help on.close={commands.close_dialog()}/> }

@@ -5,11 +5,13 @@ import ./paint/easel { Easel }
 import ./paint/herd_poses
 import ./paint/scene { Scene }
 import ./paint/space
+import ./rules/forecast
 import ./rules/grid { Spot }
 import ./session
 import ./sound
 
 live moves = session.game.moves()
+live unsafe_floor = forecast.unsafe_floor(session.game)
 live facings = herd_poses.facings(session.night.turns)
 
 live shown = Scene {
@@ -17,7 +19,7 @@ live shown = Scene {
   moves: @moves,
   playback: session.playback,
   facings: @facings,
-  in_danger: session.in_danger,
+  unsafe_floor: @unsafe_floor,
   shows_roof: controls.shows_roof,
   leader: controls.leader,
   aim: controls.aim,
@@ -58,7 +60,7 @@ fn hover(event: PointerEvent) {
   if not event.touch { controls.aim_at(spot_of(event)) }
 }
 
-fn click(event: PointerEvent) {
+fn press_tile(event: PointerEvent) {
   // The second half of a double click would make a second move.
   if event.click_count > 1 and not event.touch { return }
   sound.wake()
@@ -73,17 +75,21 @@ fn press_key(event: KeyEvent) {
 }
 
 pub view Board() {
-  <canvas
-    id="cave"
-    role="application"
-    tabindex="0"
-    aria-label="The cave. Aim with the arrow keys, and press Enter to walk or dig."
-    on.keydown={press_key(event)}
-    class.can-move={controls.offer is not none}
-    on.mount={await animate(element)}
+  <div
+    role="presentation"
     on.pointermove={hover(event)}
     on.pointerdown={hover(event)}
     on.pointerleave={if not event.touch { controls.aim_at(none) }}
-    on.click={click(event)}
-  ></canvas>
+    on.click={press_tile(event)}
+  >
+    <canvas
+      id="cave"
+      role="application"
+      tabindex="0"
+      aria-label="The cave. Aim with the arrow keys, and press Enter to walk or dig."
+      class.can-move={controls.offer is not none}
+      on.mount={await animate(element)}
+      on.keydown={press_key(event)}
+    ></canvas>
+  </div>
 }

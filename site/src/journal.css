@@ -1,15 +1,16 @@
 .journal {
   flex: 1 1 auto;
-  min-height: 3.5em;
-  max-height: 240px;
+  min-height: 3em;
+  max-height: var(--journal-height, 200px);
   overflow-y: auto;
+  overflow-anchor: none;
   color: var(--dim);
   font-size: 0.85rem;
   line-height: 1.4;
   scrollbar-width: thin;
 }
 
-p { margin: 4px 10px; text-align: center }
+p { margin: 2px 10px; color: #f1ebf3; text-align: center }
 
 ol { margin: 0; padding: 0; list-style: none }
 

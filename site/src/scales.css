@@ -3,7 +3,7 @@
   flex: none;
   flex-direction: column;
   gap: 5px;
-  min-height: 318px;
+  min-height: 290px;
   padding: 12px 14px;
   border: 1px solid var(--edge);
   border-radius: 14px;
@@ -57,3 +57,9 @@ strong.loss { color: var(--alarm) }
 .rose_salt { background: #f59db1 }
 
 #offer { display: block; color: #f1ebf3; font-weight: 600 }
+
+.touch-only { display: none }
+
+@media (hover: none) {
+  .touch-only { display: block; color: var(--rose); font-weight: 600 }
+}

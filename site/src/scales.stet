@@ -14,7 +14,10 @@ pub view Scales() {
       <h2 id="tile">{wording.tile_title(session.game, aim)}</h2>
       <p>
         <span id="detail">{wording.tile_detail(session.game, aim)}</span>
-        if controls.offer is some(move) { <b id="offer">{wording.offer(session.game, move)}</b> }
+        if controls.offer is some(move) {
+          <b id="offer">{wording.offer(session.game, move)}</b>
+          <b class="touch-only">"Tap it again to go ahead."</b>
+        }
       </p>
     } else {
       <h2>"Weigh a mouthful"</h2>

@@ -11,7 +11,7 @@ test "a rich block is weighed against the tiles that it would close" {
   expect text(tab, "#gain, #loss") == "+6 salt | 3 tiles closed"
   expect text(tab, ".strains li") == "F4: 3 → 5 of 4, cracks | F7: 2 → 3 of 5"
   expect tab.texts(css(".costs li")) == [
-    "Rubble would fall on 5 tiles, 3 of them open.",
+    "Rubble would bury 3 tiles of passage.",
     "3 salt would be crushed or shut away.",
     "Asha would have to get clear.",
   ]
@@ -36,7 +36,7 @@ test "the scales count floor and salt that would be shut off behind the rubble" 
   point(tab, "F5")
   expect text(tab, "#gain, #loss") == "+6 salt | 10 tiles closed"
   expect tab.texts(css(".costs li"))[..2] == [
-    "Rubble would fall on 5 tiles, 3 of them open, and shut off 7 more.",
+    "Rubble would bury 3 tiles of passage, and shut off 7 more.",
     "30 salt would be crushed or shut away.",
   ]
   wait(1s)

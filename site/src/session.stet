@@ -1,7 +1,6 @@
 // The game that's being played. It's kept in the browser, so a reload or a second tab picks it up.
 import storage
 import ./paint/playback { Playback }
-import ./rules/forecast
 import ./rules/game { Move }
 import ./rules/night { Record, Setup }
 
@@ -12,8 +11,8 @@ live saved = storage.slot("salt-cave", Record {})
 pub live night = night.replay(@saved.value)
 pub live game = @night.game
 pub live needs_a_person = @night.needs_a_person()
+pub live can_undo = @night.undone() is not none
 pub live playback: Playback? = @night.turns.last().map(turn => Playback(turn))
-pub live in_danger = forecast.in_danger(@game)
 
 // Does nothing if the move isn't allowed.
 pub fn play(move: Move) {
@@ -22,8 +21,6 @@ pub fn play(move: Move) {
   record.moves.push(move)
   @saved.set(record)
 }
-
-pub live can_undo = @night.undone() is not none
 
 pub fn undo() {
   if @night.undone() is some(record) { @saved.set(record) }

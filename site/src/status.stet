@@ -4,7 +4,7 @@ import ./wording
 
 pub view Status() {
   <div class="state" role="status">
-    if wording.warning(session.night, session.in_danger) is some(warning) {
+    if wording.warning(session.night) is some(warning) {
       <p id="warning" class.urgent={session.game.cave.warnings.has(:sagging)}>{warning}</p>
     }
     <p id="prompt">{wording.prompt(session.night)}</p>

@@ -26,12 +26,13 @@ pub fn prompt(night: Night) -> Text {
 }
 
 // It's none unless some roof is going to fall before the night ends.
-pub fn warning(night: Night, in_danger: [ElephantId]) -> Text? {
+pub fn warning(night: Night) -> Text? {
   game = night.game
   if game.is_over() { return none }
   is_red = game.cave.warnings.has(:sagging)
   is_amber = game.cave.warnings.has(:cracked) and game.turn + 2 <= last_turn
   falls = try timing(is_red, is_amber)
+  in_danger = forecast.in_danger(game)
   if in_danger.is_empty() { return falls }
   "{falls} {elephants(in_danger)} {if in_danger.size == 1 { "is" } else { "are" }} in danger."
 }
@@ -52,12 +53,7 @@ pub fn costs(game: Game, outlook: Forecast) -> List<Text> {
     ]
   }
 
-  shut_off = outlook.cut_off.size
-  var lines: List<Text> = [
-    "Rubble would fall on {outlook.buried.size.with_noun("tile", "tiles")}, "
-      + "{outlook.tiles_closed - shut_off} of them open"
-      + (if shut_off == 0 { "." } else { ", and shut off {shut_off} more." }),
-  ]
+  var lines: List<Text> = [closures(outlook)]
   if outlook.salt_lost > 0 {
     lines.push("{outlook.salt_lost} salt would be crushed or shut away.")
   }
@@ -67,6 +63,14 @@ pub fn costs(game: Game, outlook: Forecast) -> List<Text> {
   }
 
   lines
+}
+
+fn closures(outlook: Forecast) -> Text {
+  if outlook.tiles_closed == 0 { return "Rubble would fall, but close no passage." }
+  shut_off = outlook.cut_off.size
+  buried = (outlook.tiles_closed - shut_off).with_noun("tile", "tiles")
+  more = if shut_off == 0 { "" } else { ", and shut off {shut_off} more" }
+  "Rubble would bury {buried} of passage{more}."
 }
 
 pub fn tile_title(game: Game, spot: Spot) -> Text {

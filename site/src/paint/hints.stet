@@ -10,8 +10,8 @@ import ./space { center }
 
 const clear = "rgb(0 0 0 / 0)"
 
-// A ring round the leading elephant, and a dot wherever it can walk.
-pub fn paint_walks(pen: Pen, game: Game, leader: ElephantId, moves: [Move]) {
+// A ring round the leading elephant, and a dot wherever it can walk. A dot is red if it isn't safe.
+pub fn paint_walks(pen: Pen, game: Game, leader: ElephantId, moves: [Move], unsafe_floor: [Spot]) {
   color = hide(game.mover()).light
   feet = center(game.elephants[leader].spot).plus(0.0, 30.0)
   glow(pen, feet.plus(0.0, -25.0), 80.0, "255 240 210", 0.3)
@@ -19,7 +19,7 @@ pub fn paint_walks(pen: Pen, game: Game, leader: ElephantId, moves: [Move]) {
   outline(pen, color, 4.0)
   for move in moves {
     if move is :walk(id, goal) and id == leader {
-      disc(pen, center(goal), 9.0, color)
+      disc(pen, center(goal), 9.0, if unsafe_floor.has(goal) { "#f0301c" } else { color })
       outline(pen, "rgb(20 10 10 / 0.6)", 2.5)
     }
   }

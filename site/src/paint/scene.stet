@@ -22,7 +22,7 @@ pub data Scene {
   moves: List<Move>,
   playback: Playback?,
   facings: List<F64>,
-  in_danger: List<ElephantId>,
+  unsafe_floor: List<Spot>,
   leader: ElephantId?,
   aim: Spot?,
   offer: Move?,
@@ -74,7 +74,9 @@ fn paint_position(pen: Pen, scene: Scene, seconds: F64) {
     pose = herd_poses.at_rest(game, id, scene.facings[id], seconds)
     elephant.paint(pen, id, pose)
     if pose.is_asleep { effects.paint_snore(pen, pose.at, seconds) }
-    if scene.in_danger.has(id) { roof_marks.paint_alarm(pen, pose.at.plus(0.0, -46.0)) }
+    if scene.unsafe_floor.has(game.elephants[id].spot) {
+      roof_marks.paint_alarm(pen, pose.at.plus(0.0, -46.0))
+    }
   }
 
   if scene.outlook is some(forecast) { outlook.paint_shifts(pen, forecast) }
@@ -82,7 +84,7 @@ fn paint_position(pen: Pen, scene: Scene, seconds: F64) {
 
 fn paint_hints(pen: Pen, scene: Scene) {
   if scene.leader is some(leader) {
-    hints.paint_walks(pen, scene.game, leader, scene.moves)
+    hints.paint_walks(pen, scene.game, leader, scene.moves, scene.unsafe_floor)
     hints.paint_digs(pen, scene.game, scene.moves)
   }
 

@@ -1,0 +1,75 @@
+import test_tabs { BrowserTab, css, wait }
+import ./player { click, color, open_after, score, text }
+import ./rules/night { Setup }
+
+with test_tabs
+
+// Whose hide shows where an elephant's flank would be.
+fn herd_at(tab: BrowserTab, tile: Str) -> Text {
+  seen = color(tab, tile, dy: 8.0)
+  if seen.r > 150 and seen.b < 120 {
+    "ochre"
+  } else if seen.b > 150 and seen.r < 170 {
+    "slate"
+  } else {
+    "nobody"
+  }
+}
+
+test "elephants are painted where they stand, and on the hillside once they've backed out" {
+  tab = open_after("D5-E5 I5-G3 E5xF5 G3-F3")
+  wait(1s)
+  expect ["E5", "F3", "D10", "I10"].map(tile => herd_at(tab, tile))
+    == ["ochre", "slate", "nobody", "nobody"]
+  expect color(tab, "F4", dy: 8.0).r > 200
+  click(tab, "A6")
+  wait(5s)
+  expect ["E5", "F3", "D10", "I10"].map(tile => herd_at(tab, tile))
+    == ["nobody", "nobody", "ochre", "slate"]
+  expect color(tab, "F4", dy: 8.0).r < 140
+  player.point(tab, "I10")
+  expect text(tab, "#tile, #detail, #offer") == "Tembo | Backed out, and is resting."
+}
+
+// The fall at F4 will shut off the back left corner, which begins at E3.
+test "a dot is red where an elephant would be shut in" {
+  tab = open_after("D5xD4 I8-J8 D8-C8 J8-I8 D5-E5 I5-G3 E5xF5")
+  wait(1s)
+  (shut_in, safe) = (color(tab, "E3"), color(tab, "G2"))
+  expect shut_in.r > 200 and shut_in.b < 60 and safe.b > 200
+}
+
+test "with reduced motion, a move shows at once" {
+  tab = open_after("")
+  tab.set_reduced_motion(true)
+  click(tab, "F3")
+  wait(250ms)
+  expect herd_at(tab, "F3") == "ochre"
+}
+
+test "a finger that slides off, as for a scroll, makes no move" {
+  tab = open_after("")
+  player.touch(tab, "C6")
+  (x, y) = player.place(tab, "C6")
+  tab.finger_down(css("canvas"), x, y)
+  tab.finger_move(css("canvas"), x, y - 150.0)
+  tab.finger_up()
+  expect score(tab) == "0 | Round 1 of 24 | 0"
+}
+
+test "the page fits, and clicks land on the right tile, at any size" {
+  tab = open_after("D5-E5 I5xI4 E5xF5")
+  for (width, height) in [(320, 600), (390, 800), (844, 390), (1366, 640), (1920, 1080)] {
+    tab.resize(width, height)
+    expect not tab.overflows_horizontally(css("html"))
+    expect tab.bounding_box(css("canvas")).height <= F64(height)
+    player.point(tab, "L3")
+    expect text(tab, "#tile") == "Rose salt at L3"
+  }
+}
+
+test "random clicking and reloading breaks nothing" {
+  set_time_limit(120s)
+  tab = open_after("D5-E5 I5xI4 E5xF5", setup: Setup {})
+  tab.run_random_steps(40)
+}
