@@ -97,6 +97,13 @@ fn is_exposed(way_in: Steps, block: Spot) -> Bool {
 }
 
 fn strains_between(before: Cave, after: Cave) -> List<Strain> {
+  // No pillar that the dig would overload is left out.
+  claim every pillar in 0..spot_count {
+    if after.is_overloaded(pillar) and after.loads[pillar] > before.loads[pillar] {
+      result.any(strain => strain.pillar == pillar and strain.is_too_much())
+    }
+  }
+
   var strains = List<Strain>()
   for pillar in 0..spot_count {
     ground = after.terrain[pillar]

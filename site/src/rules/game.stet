@@ -47,6 +47,8 @@ fn are_safe(terrain: Terrain, elephants: Elephants) -> Bool {
 
 // It's none unless the elephants have somewhere to stand, and no pillar starts out overloaded.
 pub fn Game.new(terrain: Terrain, starts: [Spot]) -> Game? {
+  claim if result is some(game) { game.cave.is_calm() }
+
   cave = Cave(terrain)
   elephants = try Elephants.of(starts.map(spot => Elephant { spot }))
   if not are_safe(cave.terrain, elephants) { return none }
@@ -179,6 +181,19 @@ pub proof fn each_herd_is_warned(game: Game, first: Move, second: Move, tile: Sp
     if last.cave.terrain[tile] == :rubble and middle.cave.terrain[tile] != :rubble {
       game.cave.is_warned(tile) and middle.cave.is_warned(tile) and game.mover() != middle.mover()
     }
+  }
+}
+
+// A warning is never missing or idle. Every tile on an overloaded pillar is marked, and a mark runs
+// its course whatever the herds do.
+pub proof fn overloaded_roof_falls(game: Game, move: Move, tile: Spot) {
+  claim if game.after(move) is some(next) {
+    cave = next.cave
+    (if cave.terrain[tile].has_roof() and cave.is_overloaded(cave.supports[tile]) {
+      cave.is_warned(tile)
+    })
+      and (if game.cave.warnings[tile] == :cracked { cave.warnings[tile] == :sagging })
+      and (if game.cave.warnings[tile] == :sagging { cave.terrain[tile] == :rubble })
   }
 }
 

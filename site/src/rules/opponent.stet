@@ -41,7 +41,10 @@ pub fn choose(game: Game, level: Level) -> Trial? {
 
 // The moves that look best at a glance, with the best first.
 fn shortlist(game: Game, breadth: Size) -> List<Trial> {
-  claim every trial in result { game.after(trial.move) == trial.outcome }
+  claim every trial in result {
+    game.after(trial.move) == trial.outcome
+      and identical(trial.worth, prospects.appraise(trial.outcome, game.mover()))
+  }
 
   var trials = List<Trial>()
   for move in game.moves() {
