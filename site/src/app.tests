@@ -94,3 +94,15 @@ test "sound can be turned off, and stays off" {
   tab.reload()
   expect tab.attribute("Sound", "aria-pressed") == "false"
 }
+
+test "a herd that's all resting waits by itself, and undo goes back past the waiting" {
+  gather = "D5-F3 I8-J8 D8-E5 J8-I8 E5-E4 I8-J8 B6-E5 J8-I8"
+  tab = open_after("{gather} E5xF5 I8-J8 E4xD4")
+  click(tab, "L6")
+  expect tab.is_visible("Ochre can't move, and has to wait.")
+  wait(3s)
+  expect tab.texts(css("[role=log] li"))[0].starts_with("Ochre has to wait.")
+  tab.click("Undo")
+  wait(3s)
+  expect score(tab) == "7 | Round 6 of 24 | 0"
+}
