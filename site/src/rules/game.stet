@@ -145,6 +145,8 @@ pub fn Game.after(self, move: Move) -> Game? {
   }
 
   cave.end_turn()
+
+  // Rubble can only have fallen if there was a warning.
   if not @cave.is_calm() { back_out(cave.terrain, edit elephants, @turn + 1) }
   Game {
     cave,

@@ -74,6 +74,11 @@ pub fn count_loads(terrain: Terrain, supports: Supports) -> Loads {
 
   var loads = List.filled(spot_count, 0)
   for tile, ground in terrain {
+    invariant every rock in 0..spot_count {
+      loads[rock]
+        == range_list(0, tile).count(it => terrain[it].has_roof() and supports[it] == rock)
+    }
+
     if ground.has_roof() { loads[supports[tile]] += 1 }
   }
 
