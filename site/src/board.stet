@@ -60,6 +60,14 @@ fn hover(event: PointerEvent) {
   if not event.touch { controls.aim_at(spot_of(event)) }
 }
 
+// Picking an elephant as soon as it's pressed lets a mouse drag it to where it should go.
+fn grab(event: PointerEvent) {
+  if event.touch { return }
+  spot = spot_of(event) else return
+  controls.aim_at(spot)
+  if session.game.elephant_at(spot) is some(id) { controls.pick(id) }
+}
+
 fn press_tile(event: PointerEvent) {
   // The second half of a double click would make a second move.
   if event.click_count > 1 and not event.touch { return }
@@ -78,7 +86,7 @@ pub view Board() {
   <div
     role="presentation"
     on.pointermove={hover(event)}
-    on.pointerdown={hover(event)}
+    on.pointerdown={grab(event)}
     on.pointerleave={if not event.touch { controls.aim_at(none) }}
     on.click={press_tile(event)}
   >

@@ -47,6 +47,19 @@ test "with reduced motion, a move shows at once" {
   expect herd_at(tab, "F3") == "ochre"
 }
 
+test "an elephant can be dragged to a tile, and a drag that leaves the cave makes no move" {
+  tab = open_after("")
+  player.point(tab, "D8")
+  tab.pointer_down()
+  tab.point_at(css("canvas"), 1000.0, 300.0)
+  tab.pointer_up()
+  player.point(tab, "B6")
+  tab.pointer_down()
+  player.point(tab, "C5")
+  tab.pointer_up()
+  expect text(tab, "[role=log] li") == "Bibi walks to C5."
+}
+
 test "a finger that slides off, as for a scroll, makes no move" {
   tab = open_after("")
   player.touch(tab, "C6")
