@@ -26,11 +26,12 @@ test "the elephant that was clicked is the one that walks" {
 }
 
 test "a double click makes one move" {
-  tab = open_after("D5-E5 I5-G3")
+  // From G6, Tembo could walk into the gap that the first click makes.
+  tab = open_after("D5-E5 I5-G6")
   point(tab, "F5")
   tab.double_click(css("canvas"))
-  click(tab, "G4")
-  expect score(tab) == "6 | Round 3 of 24 | 3"
+  click(tab, "G7")
+  expect score(tab) == "6 | Round 3 of 24 | 1"
 }
 
 test "a finger aims with one tap, and moves with a second on the same tile" {
