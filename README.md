@@ -40,7 +40,8 @@ The scales assume that nobody digs again before the roof falls, and leave out wh
 
 ## What's proved
 
-`stet prove` shows these for every position, in calls that return.
+`stet prove` shows these for every position, in calls that return. They take as given the short
+definitions in ground.stet of what's rock, what has a roof and how strong it is, which are only tested.
 
 - **Each roof tile's load is assigned exactly once.** Every tile rests on the rock that the rule above
   prefers to all others, a rock's load is the number of tiles on it, and the loads add up to the

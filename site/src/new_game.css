@@ -19,3 +19,10 @@ input { flex: none; margin-top: 3px }
 small { display: block; color: var(--dim); font-weight: 400; line-height: 1.3 }
 
 p { margin: 0; color: var(--amber) }
+
+@media (max-width: 440px) {
+  fieldset { grid-template-columns: 1fr; gap: 4px }
+  label { padding: 4px 10px }
+  b { font-size: 0.9rem }
+  small { font-size: 0.75rem }
+}
