@@ -26,3 +26,6 @@ p { margin: 0; color: var(--amber) }
   b { font-size: 0.9rem }
   small { font-size: 0.75rem }
 }
+
+/* The buttons stay in sight when the choices have to scroll. */
+footer { position: sticky; bottom: -24px; padding-bottom: 16px; background: var(--panel) }
