@@ -57,6 +57,14 @@ pub fn color(tab: BrowserTab, tile: Str, dx: F64 = 0.0, dy: F64 = 0.0) -> TestCo
   tab.color_at(cave, x, y)
 }
 
+pub type Tint = plain | amber | red
+
+// How the roof over a tile of empty floor is marked. No crack, grit or alarm reaches this spot.
+pub fn tint(tab: BrowserTab, tile: Str) -> Tint {
+  seen = color(tab, tile, dx: 30.0, dy: 40.0)
+  if seen.r < 110 { :plain } else if seen.g > seen.r * 2 / 3 { :amber } else { :red }
+}
+
 // A pillar's lamps, as "g" for green, "a" for amber, "r" for red and "-" for unlit.
 pub fn lamps(tab: BrowserTab, tile: Str, count: Int) -> Text {
   gap = min(14.0, 84.0 / F64(count))

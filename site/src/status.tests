@@ -1,5 +1,5 @@
 import test_tabs { BrowserTab, wait }
-import ./player { click, color, lamps, open_after, text }
+import ./player { Tint, click, color, lamps, open_after, text, tint }
 
 with test_tabs
 
@@ -16,26 +16,23 @@ test "the lamps show each pillar's load, before and after a dig" {
 }
 
 // How the floor along row 3 looks, from E3 to G3. Only F3 rests on F4.
-fn row_three(tab: BrowserTab) -> List<Text> {
+fn row_three(tab: BrowserTab) -> List<Tint> {
   wait(4s)
-  ["E3", "F3", "G3"].map(tile => {
-    seen = color(tab, tile, dx: 4.0, dy: 40.0)
-    if seen.r < 110 { "plain" } else if seen.g > seen.r * 2 / 3 { "amber" } else { "red" }
-  })
+  ["E3", "F3", "G3"].map(tile => tint(tab, tile))
 }
 
 test "a crack is shown in amber and then in red, with who is under it" {
   tab = open_after("D5-E5 I8-J8")
-  expect text(tab, "#warning") == "" and row_three(tab) == ["plain", "plain", "plain"]
+  expect text(tab, "#warning") == "" and row_three(tab) == [:plain, :plain, :plain]
   click(tab, "F5")
   expect text(tab, "#warning")
     == "The amber roof falls once both herds have moved. Asha is in danger."
-  expect row_three(tab) == ["plain", "amber", "plain"]
+  expect row_three(tab) == [:plain, :amber, :plain]
   click(tab, "L6")
   expect text(tab, "#warning") == "The red roof falls after this move. Asha is in danger."
-  expect row_three(tab) == ["plain", "red", "plain"]
+  expect row_three(tab) == [:plain, :red, :plain]
   click(tab, "E7")
-  expect text(tab, "#warning") == "" and row_three(tab) == ["plain", "plain", "plain"]
+  expect text(tab, "#warning") == "" and row_three(tab) == [:plain, :plain, :plain]
 }
 
 test "two cracks a turn apart each get their own time" {

@@ -1,0 +1,101 @@
+// Reads the warnings back from the canvas, as a player sees them.
+import test_tabs { BrowserTab, wait }
+import ./player { click, color, open_after, point, text, tint }
+
+with test_tabs
+
+// J4 cracked a turn before F4 did, so its roof is red while F4's is amber.
+const two_cracks = "D5-E5 I5xI4 E5xF5"
+
+// The empty floor under those two roofs and all round them.
+const watched = "D3 E3 F3 G3 H3 I3 K3 E4 H4 I4 K4 D5 F5 H5 J5 K5 E6 F6"
+
+// Which of the watched tiles are amber, and which are red.
+fn marks(tab: BrowserTab) -> (Text, Text) {
+  tiles = watched.words().list()
+  (
+    tiles.filter(tile => tint(tab, tile) == :amber).join(" "),
+    tiles.filter(tile => tint(tab, tile) == :red).join(" "),
+  )
+}
+
+// Those of the tiles that have a white "!" on a red disc over them.
+fn alarms(tab: BrowserTab, tiles: Str) -> Text {
+  wait(3s)
+  tiles.words()
+    .list()
+    .filter(tile => {
+      disc = color(tab, tile, dx: 8.0, dy: -46.0)
+      stroke = color(tab, tile, dy: -49.0)
+      disc.r > 200 and disc.g < 60 and stroke.g > 150
+    })
+    .join(" ")
+}
+
+test "amber and red roof are both shown, each on just its own tiles" {
+  tab = open_after(two_cracks)
+  wait(1s)
+  expect marks(tab) == ("F3 E4 F5", "I4 K4 J5")
+  click(tab, "L6")
+  wait(4s)
+  expect marks(tab) == ("", "F3 E4 F5")
+}
+
+test "the marks stay in every frame while a walk or a dig is acted out" {
+  // Tembo walks to H8, or Pili digs L6. Nothing falls until that's over.
+  for tile in ["H8", "L6"] {
+    tab = open_after(two_cracks)
+    wait(1s)
+    click(tab, tile)
+    for _ in 0..3 {
+      wait(200ms)
+      expect marks(tab) == ("F3 E4 F5", "I4 K4 J5")
+    }
+
+    tab.close()
+  }
+}
+
+test "the red roof stays marked while an elephant backs out from under it" {
+  tab = open_after("{two_cracks} K6xL6")
+  wait(1s)
+  click(tab, "A6")
+  for _ in 0..7 {
+    wait(200ms)
+    expect ["F3", "E4", "F5"].all(tile => tint(tab, tile) == :red)
+  }
+
+  wait(4s)
+  expect marks(tab) == ("", "")
+}
+
+test "the marks stay while a block is weighed, and with reduced motion" {
+  tab = open_after(two_cracks)
+  point(tab, "L6")
+  wait(1s)
+  expect marks(tab) == ("F3 E4 F5", "I4 K4 J5")
+  tab.set_reduced_motion(true)
+  click(tab, "L6")
+  wait(250ms)
+  expect marks(tab) == ("", "F3 E4 F5")
+}
+
+test "an elephant of either herd has an alarm over it, until it gets clear" {
+  tab = open_after("D5-E5 I5-G3")
+  expect alarms(tab, "E5 G3 B6 K6") == ""
+  click(tab, "F5")
+  expect alarms(tab, "E5 G3 B6 K6") == "E5"
+  for tile in ["G3", "F3"] { click(tab, tile) }
+  expect alarms(tab, "E5 F3 B6 K6") == "E5 F3"
+  expect text(tab, "#warning")
+    == "The red roof falls after this move. Asha and Tembo are in danger."
+  for tile in ["E5", "E7"] { click(tab, tile) }
+  expect alarms(tab, "E7 I10 B6 K6") == ""
+}
+
+// The fall at F4 will shut off the back left corner, with Bibi in it.
+test "an elephant that would be shut in has an alarm too, though its own roof is sound" {
+  tab = open_after("D5xD4 I8-J8 B6-B3 J8-I8 D5-E5 I8-J8 E5xF5")
+  expect alarms(tab, "E5 B3 D8 I5") == "E5 B3"
+  expect tint(tab, "B2") == :plain
+}
