@@ -58,6 +58,14 @@ pub fn Night.needs_a_person(self) -> Bool {
 
 // The move that the page makes when it doesn't need a person.
 pub fn Night.automatic_move(self) -> Move? {
+  // The page never chooses for a person.
+  claim if @needs_a_person() { result is none }
+
+  // The slate herd is played at the level that was chosen.
+  claim if @setup.computer is some(level) and @game.mover() == :slate and not @game.allows(:wait) {
+    result == opponent.choose(@game, level)?.move
+  }
+
   if @game.allows(:wait) { return :wait }
   if @setup.is_played_by_hand(@game.mover()) { return none }
   opponent.choose(@game, try @setup.computer)?.move

@@ -1,0 +1,43 @@
+import json
+import test_tabs { BrowserTab, wait }
+import ./player { click, open_after }
+import ./rules/opponent { Level }
+import ./rules/sketch
+
+with test_tabs
+
+// What a level would answer to D5-E5 in Kitum.
+fn reply_of(level: Level) -> Move? {
+  opponent.choose(sketch.play(night.replay(Record {}).game, "D5-E5"), level)?.move
+}
+
+fn last_move(tab: BrowserTab) -> Move? {
+  record = try json.try_decode<Record>(try tab.stored(:local, "salt-cave"))
+  record.moves.last()
+}
+
+// The tests below can tell the levels apart only while this holds.
+test "each level has its own answer to D5-E5" { expect Set.of(Level.all.map(reply_of)).size == 3 }
+
+test "the level that was chosen is the one that replies, even after a reload" {
+  tab = open_after("")
+  for level in Level.all {
+    for control in ["New", level.label, "Enter the cave"] { tab.click(control) }
+    click(tab, "E5")
+    wait(3s)
+    expect last_move(tab) == reply_of(level) and tab.is_visible("Slate {level.label}")
+
+    tab.click("Undo")
+    tab.reload()
+    click(tab, "E5")
+    wait(3s)
+    expect last_move(tab) == reply_of(level)
+  }
+}
+
+test "a hint is the Matriarch's move" {
+  tab = open_after("D5-E5")
+  tab.click("Hint")
+  tab.press("enter")
+  expect last_move(tab) == reply_of(:matriarch)
+}
