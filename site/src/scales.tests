@@ -43,6 +43,18 @@ test "the scales count floor and salt that would be shut off behind the rubble" 
   expect color(tab, "A2", dy: 10.0).g < 130 and color(tab, "L2", dy: 10.0).g > 170
 }
 
+// F4 is already falling on Asha, and shutting in Bibi and the salt of the back left corner.
+test "the scales leave out what's already falling" {
+  tab = open_after("D5xD4 K6-K4 B6-B3 I8-J8 D5-E5 J8-I8 E5xF5")
+  point(tab, "I4")
+  expect text(tab, "#gain, #loss") == "+1 salt | 2 tiles closed"
+  expect tab.texts(css(".costs li")) == [
+    "Rubble would bury 2 tiles of passage.",
+    "7 salt would be crushed or shut away.",
+    "Pili would have to get clear.",
+  ]
+}
+
 test "a safe dig says so, and one that's out of reach is still weighed" {
   tab = open_after("")
   point(tab, "L7")

@@ -41,8 +41,8 @@ pub fn weigh(game: Game, block: Spot) -> Forecast? {
   (way_in, way_left) = (routes.steps_from_outside(spared), routes.steps_from_outside(fallen))
   closed = all_spots.filter(tile => way_in[tile] is not none and way_left[tile] is none)
   buried = all_spots.filter(tile => {
-    fallen[tile] == :rubble
-      and (spared[tile] != :rubble or (tile == block and not cave.is_warned(tile)))
+    is_cleared = tile == block and cave.terrain[tile] == :rubble
+    fallen[tile] == :rubble and (spared[tile] != :rubble or is_cleared)
   })
 
   blocks_lost = all_spots.filter(tile => {

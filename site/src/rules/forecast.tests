@@ -32,6 +32,26 @@ test "a dig isn't blamed for roof that's already falling" {
   expect forecast.buried.is_empty() and forecast.caught.is_empty() and forecast.salt_lost == 0
 }
 
+// In Kitum, F4 is falling on Asha, and will shut Bibi and 27 salt into the back left corner. Eating
+// I4 would bring J4 down too, on Pili, who stands on the only way to L4.
+test "a dig that closes more is blamed only for its own tiles, salt and elephants" {
+  amber = play(maps.start(:kitum, 0), "D5xD4 K6-K4 B6-B3 I8-J8 D5-E5 J8-I8 E5xF5")
+  for game in [amber, play(amber, "I8-J8")] {
+    expect in_danger(game) == [0, 1]
+    forecast = forecast_of(game, "I4")
+    expect names(forecast.buried) == "I4 J4 K4 J5"
+    expect forecast.tiles_closed == 2 and forecast.cut_off.is_empty()
+    expect names(forecast.blocks_lost) == "J4 L4" and forecast.salt_lost == 7
+    expect forecast.caught == [4]
+  }
+}
+
+test "a dig isn't blamed for its own tile, if a second fall was going to bury that anyway" {
+  game = play(maps.start(:unmapped, 1127), "B9xB8 K9xK8 F7xE7 G7xH7 F7-F5 K9-I9 B9xC9 G7xH7 F5xE5")
+  expect not game.cave.is_warned(at("D5")) and settled(game.cave, game.turn)[at("D5")] == :rubble
+  expect names(forecast_of(game, "D5").buried) == "D4"
+}
+
 test "a crack closes nothing if the night ends before it can fall" {
   late = play(start(), "B9-B8 K9-K8 B8-B9 K8-K9 ".repeat(11))
   expect forecast_of(play(late, "B9-B8"), "F5").tiles_closed == 11

@@ -1,7 +1,9 @@
 // Plays random games beside a slow, plain model of the rules, which works everything out afresh on
 // each turn and shares no logic with the game.
-import random
+import random { Rng }
+import ./forecast { Forecast }
 import ./game { Game, Move }
+import ./grid { Spot }
 import ./ground { Ground }
 import ./maps { Site }
 
@@ -47,6 +49,9 @@ fn Model.spread(self, take from: List<Int>, steps: Int, avoid: [Int]) -> List<In
   from
 }
 
+// The hillside, and all the floor that leads to it.
+fn Model.daylit(self) -> List<Int> { @spread(tiles[140..], 154, []) }
+
 fn Model.moves(self) -> List<Move> {
   var moves = List<Move>()
   for id in 0..6 {
@@ -76,7 +81,7 @@ fn Model.play(edit self, move: Move) {
     }
   }
 
-  safe = @spread(tiles[140..], 154, [])
+  safe = @daylit()
   for id in 0..6 {
     if not safe.has(@places[id]) {
       @places[id] = homes[id]
@@ -89,6 +94,18 @@ fn Model.play(edit self, move: Move) {
     if rock < 0 or @due.has(tile) { continue }
     if supports.count(other => other == rock) > @ground[rock].strength { @due[tile] = @turn + 2 }
   }
+}
+
+// A model of a game that has just begun.
+fn model_of(game: Game) -> Model {
+  Model { ground: game.cave.terrain, places: game.elephants.map(elephant => Int(elephant.spot)) }
+}
+
+// Digging whenever it's possible brings down far more roof than careful play does.
+fn reckless_move(game: Game, edit rng: Rng) -> Move {
+  moves = game.moves()
+  digs = moves.filter(move => move is :dig(_, _))
+  rng.choice(digs) else rng.choice(moves) else panic("there's always a move")
 }
 
 fn expect_same(game: Game, model: Model) {
@@ -104,19 +121,13 @@ test "whole games agree with the model, move for move" {
   for seed in 0..16 {
     var rng = random.new(seed)
     var game = maps.start(Site.all[seed % 4], seed)
-    var model = Model {
-      ground: game.cave.terrain,
-      places: game.elephants.map(elephant => Int(elephant.spot)),
-    }
-
+    var model = model_of(game)
     while not game.is_over() {
       (moves, expected) = (game.moves(), model.moves())
       expect moves.size == expected.size and expected.all(move => moves.has(move))
       expect moves.all(move => game.allows(move))
 
-      // Digging whenever it's possible brings down far more roof than careful play does.
-      digs = moves.filter(move => move is :dig(_, _))
-      move = rng.choice(digs) else rng.choice(moves) else panic("there's always a move")
+      move = reckless_move(game, edit rng)
       game = game.after(move) else panic("a listed move is allowed")
       model.play(move)
       expect_same(game, model)
@@ -127,4 +138,89 @@ test "whole games agree with the model, move for move" {
   }
 
   expect games_with_rubble == 16 and retreats >= 16
+}
+
+// How things end if both herds stand still after `move`, until the roof is quiet or the night ends.
+fn Model.left_alone_after(self, move: Move) -> Model {
+  var model = self
+  model.play(move)
+  while not model.due.is_empty() and model.turn < 48 and model.ground.any(it => it.salt > 0) {
+    model.play(:wait)
+  }
+
+  model
+}
+
+// The blocks that an elephant could walk up to.
+fn Model.larder(self) -> List<Int> {
+  daylit = @daylit()
+  tiles.filter(tile => @ground[tile].salt > 0 and beside(tile).any(it => daylit.has(it)))
+}
+
+// The elephants that have backed out since `earlier`.
+fn Model.caught_since(self, earlier: Model) -> List<Int> {
+  tiles[..6].filter(id => @wakes[id] > earlier.wakes[id])
+}
+
+fn ints(spots: [Spot]) -> List<Int> { spots.map(spot => Int(spot)) }
+
+// A dig is to blame for what goes wrong if it's made, and doesn't in `spared`, where it isn't.
+fn expect_blame(seen: Forecast, model: Model, spared: Model) {
+  dug = model.left_alone_after(:dig(0, seen.block))
+  expect seen.salt == dug.fed.sum() - model.fed.sum()
+
+  buried = tiles.filter(tile => {
+    was_cleared = tile == seen.block and model.ground[tile] == :rubble
+    dug.ground[tile] == :rubble and (spared.ground[tile] != :rubble or was_cleared)
+  })
+
+  expect ints(seen.buried) == buried
+
+  (open, left_open) = (spared.daylit(), dug.daylit())
+  closed = tiles.filter(tile => open.has(tile) and not left_open.has(tile))
+  expect seen.tiles_closed == closed.size
+  expect ints(seen.cut_off) == closed.filter(tile => not buried.has(tile))
+
+  (larder, left_in_larder) = (spared.larder(), dug.larder())
+  lost = tiles.filter(tile => {
+    is_crushed = spared.ground[tile].salt > 0 and dug.ground[tile] == :rubble
+    tile != seen.block and (is_crushed or (larder.has(tile) and not left_in_larder.has(tile)))
+  })
+
+  expect ints(seen.blocks_lost) == lost
+  expect seen.salt_lost == lost.sum(tile => model.ground[tile].salt)
+
+  caught = dug.caught_since(model).filter(id => not spared.caught_since(model).has(id))
+  expect seen.caught.map(id => Int(id)) == caught
+}
+
+test "the scales and the alarms foretell what the model then does" {
+  set_time_limit(120s)
+
+  // These count the digs that close passage while an elephant, or some salt, is doomed anyway.
+  var beside_doomed_elephants = 0, beside_doomed_salt = 0
+  for seed in 0..24 {
+    var rng = random.new(seed)
+    var game = maps.start(Site.all[seed % 4], seed)
+    var model = model_of(game)
+    while not game.is_over() {
+      spared = model.left_alone_after(:wait)
+      doomed = spared.caught_since(model)
+      expect forecast.in_danger(game).map(id => Int(id)) == doomed
+      for move in game.moves() {
+        :dig(_, block) = move else continue
+        seen = forecast.weigh(game, block) else panic("a block that can be dug can be weighed")
+        expect_blame(seen, model, spared)
+        if seen.tiles_closed == 0 { continue }
+        if not doomed.is_empty() { beside_doomed_elephants += 1 }
+        if spared.ground.sum(it => it.salt) < game.cave.salt_left() { beside_doomed_salt += 1 }
+      }
+
+      move = reckless_move(game, edit rng)
+      game = game.after(move) else panic("a listed move is allowed")
+      model.play(move)
+    }
+  }
+
+  expect beside_doomed_elephants >= 30 and beside_doomed_salt >= 30
 }
