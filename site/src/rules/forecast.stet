@@ -32,11 +32,15 @@ pub data Forecast {
 
 // It's none if there's nothing to dig at `block`.
 pub fn weigh(game: Game, block: Spot) -> Forecast? {
+  claim (result is none) == not game.cave.terrain[block].can_be_dug()
+
   cave = game.cave
   if not cave.terrain[block].can_be_dug() { return none }
   var dug = cave
   dug.dig(block)
 
+  // Red roof falls before any pillar is judged, so loads are compared once the turn has ended.
+  (left, taken) = (at_end_of_turn(cave), at_end_of_turn(dug))
   (spared, fallen) = (settled(cave, game.turn), settled(dug, game.turn))
   (way_in, way_left) = (routes.steps_from_outside(spared), routes.steps_from_outside(fallen))
   closed = all_spots.filter(tile => way_in[tile] is not none and way_left[tile] is none)
@@ -53,14 +57,24 @@ pub fn weigh(game: Game, block: Spot) -> Forecast? {
   Forecast {
     block,
     salt: cave.terrain[block].salt,
-    strains: strains_between(cave, dug),
-    shifts: shifts_between(cave, dug),
+    strains: strains_between(left, taken),
+    shifts: shifts_between(left, taken),
     buried,
     cut_off: closed.filter(tile => fallen[tile] == :floor),
     tiles_closed: closed.size,
     blocks_lost,
     salt_lost: blocks_lost.sum(tile => cave.terrain[tile].salt),
     caught: herds.everyone.filter(id => { closed.has(game.elephants[id].spot) }),
+  }
+}
+
+// A pillar's new load on the scales is the one that it really gets, and it cracks if they say so.
+pub proof fn strains_come_true(game: Game, id: ElephantId, block: Spot) {
+  claim if game.after(:dig(id, block)) is some(next) and weigh(game, block) is some(forecast) {
+    every strain in forecast.strains {
+      strain.after == next.cave.loads[strain.pillar]
+        and strain.is_too_much() == next.cave.is_overloaded(strain.pillar)
+    }
   }
 }
 
@@ -80,6 +94,11 @@ pub fn unsafe_floor(game: Game) -> List<Spot> {
 pub fn in_danger(game: Game) -> List<ElephantId> {
   floor = unsafe_floor(game)
   herds.everyone.filter(id => floor.has(game.elephants[id].spot))
+}
+
+fn at_end_of_turn(take cave: Cave) -> Cave {
+  cave.end_turn()
+  cave
 }
 
 // The ground once everything has fallen that has time to before the night ends.
@@ -102,6 +121,11 @@ fn strains_between(before: Cave, after: Cave) -> List<Strain> {
     if after.is_overloaded(pillar) and after.loads[pillar] > before.loads[pillar] {
       result.any(strain => strain.pillar == pillar and strain.is_too_much())
     }
+  }
+
+  claim every strain in result {
+    strain.after == after.loads[strain.pillar]
+      and strain.is_too_much() == after.is_overloaded(strain.pillar)
   }
 
   var strains = List<Strain>()

@@ -52,6 +52,20 @@ test "a dig isn't blamed for its own tile, if a second fall was going to bury th
   expect names(forecast_of(game, "D5").buried) == "D4"
 }
 
+// F4's tiles would overload F6, but they're rubble before any pillar is judged.
+test "eating a pillar whose roof is already red strains nothing" {
+  game = play(game_in(hall(), "E5 E4 B9 F2 K6 K9"), "E5xF5 K6xL6")
+  forecast = forecast_of(game, "F4")
+  expect forecast.strains.is_empty() and forecast.shifts.is_empty()
+  expect play(game, "E4xF4").cave.is_calm()
+}
+
+test "eating it a turn sooner does crack the next pillar" {
+  game = play(game_in(hall(), "E5 B6 B9 G4 K6 K9"), "E5xF5")
+  expect forecast_of(game, "F4").cracks() == [at("F6")]
+  expect play(game, "G4xF4").cave.is_warned(at("F6"))
+}
+
 test "a crack closes nothing if the night ends before it can fall" {
   late = play(start(), "B9-B8 K9-K8 B8-B9 K8-K9 ".repeat(11))
   expect forecast_of(play(late, "B9-B8"), "F5").tiles_closed == 11

@@ -194,6 +194,24 @@ fn expect_blame(seen: Forecast, model: Model, spared: Model) {
   expect seen.caught.map(id => Int(id)) == caught
 }
 
+// The scales list each pillar that carries more at the end of the turn than it would have.
+fn expect_strains(seen: Forecast, model: Model) {
+  var spared = model, dug = model
+  spared.play(:wait)
+  dug.play(:dig(0, seen.block))
+  (before, after) = (spared.supports(), dug.supports())
+  strains = tiles.filter(tile => dug.ground[tile].salt > 0).filter_map(pillar => {
+    loads = (before.count(rock => rock == pillar), after.count(rock => rock == pillar))
+    if loads.1 > loads.0 { (pillar, loads) } else { none }
+  })
+
+  expect seen.strains.map(it => (Int(it.pillar), (it.before, it.after))) == strains
+  expect seen.shifts.map(((tile, rock)) => (Int(tile), Int(rock)))
+    == tiles
+      .filter(tile => after[tile] >= 0 and after[tile] != before[tile])
+      .map(tile => (tile, after[tile]))
+}
+
 test "the scales and the alarms foretell what the model then does" {
   set_time_limit(120s)
 
@@ -211,6 +229,7 @@ test "the scales and the alarms foretell what the model then does" {
         :dig(_, block) = move else continue
         seen = forecast.weigh(game, block) else panic("a block that can be dug can be weighed")
         expect_blame(seen, model, spared)
+        expect_strains(seen, model)
         if seen.tiles_closed == 0 { continue }
         if not doomed.is_empty() { beside_doomed_elephants += 1 }
         if spared.ground.sum(it => it.salt) < game.cave.salt_left() { beside_doomed_salt += 1 }
