@@ -1,6 +1,6 @@
 // The sentences that say how a game stands.
 import ./rules/forecast { Forecast }
-import ./rules/game { Game, Move, last_turn }
+import ./rules/game { Game, Move }
 import ./rules/grid { Spot }
 import ./rules/herds { ElephantId }
 import ./rules/night { Night }
@@ -30,8 +30,7 @@ pub fn warning(night: Night) -> Text? {
   game = night.game
   if game.is_over() { return none }
   is_red = game.cave.warnings.has(:sagging)
-  is_amber = game.cave.warnings.has(:cracked) and game.turn + 2 <= last_turn
-  falls = try timing(is_red, is_amber)
+  falls = try timing(is_red, forecast.will_amber_fall(game))
   in_danger = forecast.in_danger(game)
   if in_danger.is_empty() { return falls }
   "{falls} {elephants(in_danger)} {if in_danger.size == 1 { "is" } else { "are" }} in danger."

@@ -83,6 +83,12 @@ pub fn Forecast.cracks(self) -> List<Spot> {
   @strains.filter(strain => strain.is_too_much()).map(strain => strain.pillar)
 }
 
+// Whether the roof that's now amber comes down before the night ends.
+pub fn will_amber_fall(game: Game) -> Bool {
+  tile = game.cave.warnings.find(:cracked) else return false
+  not game.is_over() and settled(game.cave, game.turn)[tile] == :rubble
+}
+
 // The open floor that the roof which is now cracked will bury or shut off.
 pub fn unsafe_floor(game: Game) -> List<Spot> {
   if game.is_over() or game.cave.is_calm() { return [] }
@@ -105,7 +111,7 @@ fn at_end_of_turn(take cave: Cave) -> Cave {
 fn settled(take cave: Cave, turn: Int) -> Terrain {
   for _ in turn..last_turn {
     cave.end_turn()
-    if cave.is_calm() { break }
+    if cave.is_calm() or cave.salt_left() == 0 { break }
   }
 
   cave.terrain

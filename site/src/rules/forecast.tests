@@ -1,7 +1,7 @@
 import random
 import ./game { Move }
 import ./maps { Site }
-import ./sketch { at, game_in, hall, names, play }
+import ./sketch { at, bare_hall, game_in, hall, names, play }
 
 fn start() -> Game { game_in(hall(), "E5 B6 B9 F2 K6 K9") }
 
@@ -73,6 +73,16 @@ test "a crack closes nothing if the night ends before it can fall" {
   expect forecast_of(too_late, "F5").cracks() == [at("F4")]
   expect forecast_of(too_late, "F5").tiles_closed == 0
   expect in_danger(play(too_late, "E5xF5")).is_empty()
+}
+
+test "a crack closes nothing if the last salt is crushed before it can fall" {
+  game = play(game_in(bare_hall(), "E5 B6 B9 D4 K6 K9"), "E5xF5")
+  expect forecast_of(game, "E4").buried.is_empty()
+
+  last = play(game, "D4xE4")
+  expect last.cave.warnings[at("E4")] == :cracked and not unsafe_floor(last).has(at("E4"))
+  end = play(last, "E5-E4")
+  expect end.is_over() and end.elephants[0].spot == at("E4")
 }
 
 test "floor and bedrock have no forecast" {

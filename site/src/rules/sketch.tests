@@ -28,6 +28,15 @@ pub fn hall() -> Terrain {
     """)
 }
 
+// The hall with no salt but F4, F5 and a gray block at E4. Once F5 and E4 are eaten, the night ends
+// with the fall of F4.
+pub fn bare_hall() -> Terrain {
+  var terrain = hall()
+  for tile in ["E1", "G1", "A6", "F6", "L6"] { terrain[at(tile)] = :bedrock }
+  terrain[at("E4")] = :gray_salt
+  terrain
+}
+
 // A game with the six elephants on these tiles, the ochre herd's first.
 pub fn game_in(terrain: Terrain, starts: Str) -> Game {
   Game(terrain, starts.words().list().map(at)) else panic("a game can't start like that")
