@@ -88,7 +88,7 @@ pub fn Game.can_act(self, id: ElephantId) -> Bool {
 // How far an elephant could walk in one turn, going round the others.
 pub fn Game.reach(self, id: ElephantId) -> Steps {
   taken = @elephants.map(elephant => elephant.spot)
-  routes.steps_from(@cave.terrain, [@elephants[id].spot], taken: taken, limit: stride)
+  routes.steps_within(@cave.terrain, @elephants[id].spot, taken, stride)
 }
 
 fn Game.is_free(self, spot: Spot) -> Bool {

@@ -28,6 +28,12 @@ pub const all_spots: List<Spot> = List.filled_by(spot_count, index => Spot(index
 pub const neighbors: List<List<Spot>> =
   all_spots.map(spot => all_spots.filter(other => are_adjacent(spot, other)))
 
+pub proof fn neighbors_are_adjacent(a: Spot, b: Spot) {
+  claim neighbors[a].has(b) == are_adjacent(a, b)
+}
+
+pub proof fn every_spot_is_listed(spot: Spot) { claim all_spots.has(spot) }
+
 // The first column is solid bedrock, so the letters start at the second.
 const column_letters = "<ABCDEFGHIJKL>"
 
