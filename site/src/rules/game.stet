@@ -5,6 +5,7 @@ import ./grid { Spot, all_spots, are_adjacent, neighbors, spot_count }
 import ./ground { Terrain }
 import ./herds { Elephant, ElephantId, Elephants, Herd, elephant_count, herd_of, home }
 import ./routes { Steps }
+import ./ways { leads_to_daylight }
 
 pub const rounds = 24
 pub const turns_per_round = 2
@@ -33,6 +34,8 @@ pub type Game {
   slate_fed: Int,
 }
   claim are_safe(@cave.terrain, @elephants)
+  // No elephant is ever left shut in.
+  claim every id in 0..elephant_count { leads_to_daylight(@cave.terrain, @elephants[id].spot) }
   claim 0 <= @turn <= last_turn
 
 // No elephant is ever in rock or under rubble, and each has a tile to itself.
@@ -45,13 +48,16 @@ fn are_safe(terrain: Terrain, elephants: Elephants) -> Bool {
   }
 }
 
-// It's none unless the elephants have somewhere to stand, and no pillar starts out overloaded.
+// It's none unless the elephants have somewhere to stand and a way out, and no pillar starts out
+// overloaded.
 pub fn Game.new(terrain: Terrain, starts: [Spot]) -> Game? {
   claim if result is some(game) { game.cave.is_calm() }
 
   cave = Cave(terrain)
   elephants = try Elephants.of(starts.map(spot => Elephant { spot }))
   if not are_safe(cave.terrain, elephants) { return none }
+  way_in = routes.steps_from_outside(cave.terrain)
+  if elephants.any(elephant => way_in[elephant.spot] is none) { return none }
   if all_spots.any(rock => cave.is_overloaded(rock)) { return none }
   Game { cave, elephants, turn: 0, ochre_fed: 0, slate_fed: 0 }
 }
@@ -87,9 +93,10 @@ pub fn Game.can_act(self, id: ElephantId) -> Bool {
 
 // How far an elephant could walk in one turn, going round the others.
 pub fn Game.reach(self, id: ElephantId) -> Steps {
-  taken = @elephants.map(elephant => elephant.spot)
-  routes.steps_within(@cave.terrain, @elephants[id].spot, taken, stride)
+  routes.steps_within(@cave.terrain, @elephants[id].spot, @taken(), stride)
 }
+
+fn Game.taken(self) -> List<Spot> { @elephants.map(elephant => elephant.spot) }
 
 fn Game.is_free(self, spot: Spot) -> Bool {
   @cave.terrain[spot] == :floor and @elephants.all(elephant => elephant.spot != spot)
@@ -127,6 +134,15 @@ pub fn Game.mouthful(self, move: Move) -> Int {
   if move is :dig(_, block) { @cave.terrain[block].salt } else { 0 }
 }
 
+// An elephant as a move leaves it, before the roof has answered.
+spec fn Game.left_by(self, move: Move, id: ElephantId) -> Elephant {
+  if move is :walk(walker, goal) and walker == id {
+    Elephant { ..@elephants[id], spot: goal }
+  } else {
+    @elephants[id]
+  }
+}
+
 // The game once the move has been made and the roof has answered, or none if it isn't allowed.
 pub fn Game.after(self, move: Move) -> Game? {
   claim (result is none) == not @allows(move)
@@ -134,6 +150,20 @@ pub fn Game.after(self, move: Move) -> Game? {
     next.turn == @turn + 1
       and next.fed(@mover()) == @fed(@mover()) + @mouthful(move)
       and next.fed(@mover().rival()) == @fed(@mover().rival())
+  }
+
+  // An elephant that can still get to daylight is where its herd left it, and loses no time. Any
+  // other is back on the hillside, and sits out its herd's next two turns.
+  claim if result is some(next) {
+    every id in 0..elephant_count {
+      left = @left_by(move, id)
+      next.elephants[id]
+        == if leads_to_daylight(next.cave.terrain, left.spot) {
+          left
+        } else {
+          Elephant { spot: home(id), rests_until: next.turn + 4 }
+        }
+    }
   }
 
   if not @allows(move) { return none }
@@ -144,10 +174,19 @@ pub fn Game.after(self, move: Move) -> Game? {
     :wait => {}
   }
 
+  prove every id in 0..elephant_count { elephants[id] == @left_by(move, id) }
+  prove are_safe(cave.terrain, elephants)
   cave.end_turn()
 
   // Rubble can only have fallen if there was a warning.
+  prove if @cave.is_calm() { ways.is_dug_from(cave.terrain, @cave.terrain) }
   if not @cave.is_calm() { back_out(cave.terrain, edit elephants, @turn + 1) }
+  prove are_safe(cave.terrain, elephants)
+  prove every id in 0..elephant_count { leads_to_daylight(cave.terrain, elephants[id].spot) } by {
+    if @cave.is_calm() { no_move_shuts_in(self, move, cave.terrain, id) }
+    ways.daylight_is_open(cave.terrain, elephants[id].spot)
+  }
+
   Game {
     cave,
     elephants,
@@ -157,6 +196,19 @@ pub fn Game.after(self, move: Move) -> Game? {
   }
 }
 
+// Only rubble can shut an elephant in: a walk or a dig never does.
+proof fn no_move_shuts_in(game: Game, move: Move, opened: Terrain, id: ElephantId) {
+  require game.allows(move) and ways.is_dug_from(opened, game.cave.terrain)
+  claim leads_to_daylight(opened, game.left_by(move, id).spot)
+
+  if move is :walk(walker, goal) and walker == id {
+    start = game.elephants[id].spot
+    ways.walking_keeps_daylight(stride, game.cave.terrain, start, game.taken(), goal)
+  }
+
+  ways.digging_keeps_daylight(game.cave.terrain, opened, game.left_by(move, id).spot)
+}
+
 // Sends home each elephant that rubble would bury or shut in.
 fn back_out(terrain: Terrain, edit elephants: Elephants, turn: Int) {
   claim every id in 0..elephant_count {
@@ -164,9 +216,20 @@ fn back_out(terrain: Terrain, edit elephants: Elephants, turn: Int) {
       or elephants[id] == Elephant { spot: home(id), rests_until: turn + 4 }
   }
 
+  // It sends home no others.
+  claim every id in 0..elephant_count {
+    elephants[id]
+      == if leads_to_daylight(terrain, old elephants[id].spot) {
+        old elephants[id]
+      } else {
+        Elephant { spot: home(id), rests_until: turn + 4 }
+      }
+  }
+
   way_in = routes.steps_from_outside(terrain)
   for id in 0..elephant_count {
     spot = elephants[id].spot
+    proof ways.daylight_is_open(terrain, spot)
     if terrain[spot] == :rubble or way_in[spot] is none {
       elephants[id] = Elephant {
         spot: home(id),

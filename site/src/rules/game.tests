@@ -48,6 +48,12 @@ test "elephants that would be buried or shut in back out, and miss two turns" {
   expect places(play(game, "I10-I9 D10-D9")) == "D9 B6 B9 I9 K6 K9"
 }
 
+test "a fall moves and tires only the elephants that it catches" {
+  game = play(start(), "E5xF5 K6xL6 B6-C6")
+  expect places(game) == "D10 C6 B9 I10 K6 K9"
+  expect herds.everyone.filter(id => game.is_resting(id)) == [0, 3]
+}
+
 test "a herd with every elephant resting has to wait" {
   game = play(game_in(hall(), "E5 B6 B9 F2 F1 G2"), "E5xF5 G2xG1 E5-E6")
   expect game.moves() == [Move.wait]
@@ -79,4 +85,11 @@ test "a game can't start with an elephant in rock, two on a tile, or an overload
   var terrain = hall()
   terrain[at("F5")] = :floor
   expect Game(terrain, start().elephants.map(elephant => elephant.spot)) is none
+}
+
+test "a game can't start with an elephant shut in" {
+  var terrain = hall()
+  terrain[at("F2")] = :rubble
+  expect Game(terrain, "E5 B6 B9 G2 K6 K9".words().list().map(at)) is not none
+  expect Game(terrain, "E5 B6 B9 F1 K6 K9".words().list().map(at)) is none
 }
