@@ -40,6 +40,14 @@ pub fn Cave.is_overloaded(self, rock: Spot) -> Bool {
   @terrain[rock].is_pillar() and @loads[rock] > @terrain[rock].strength
 }
 
+// Whether a tile has a roof, on a pillar that carries more than it can.
+pub spec fn Cave.is_too_heavy(self, tile: Spot) -> Bool {
+  rock = @supports[tile]
+  @terrain[tile].has_roof()
+    and @terrain[rock].is_pillar()
+    and roof.tiles_resting_on(@terrain, @supports, rock) > @terrain[rock].strength
+}
+
 pub fn Cave.is_warned(self, tile: Spot) -> Bool { @warnings[tile] != :sound }
 
 pub fn Cave.is_calm(self) -> Bool { @warnings.all(warning => warning == :sound) }
@@ -84,6 +92,9 @@ pub fn Cave.end_turn(edit self) {
         == (@terrain[tile].has_roof() and @is_overloaded(@supports[tile]))
     }
   }
+
+  // If nothing falls, no load moves.
+  claim if not (old @warnings).has(:sagging) { @loads == old @loads }
 
   if @warnings.has(:sagging) { @drop_sagging_roof() }
   prove every tile in 0..spot_count {

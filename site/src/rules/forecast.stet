@@ -4,6 +4,7 @@ import ./game { Game, last_turn }
 import ./grid { Spot, all_spots, neighbors, spot_count }
 import ./ground { Terrain }
 import ./herds { ElephantId }
+import ./roof
 import ./routes { Steps }
 
 // A pillar that would carry more roof.
@@ -75,6 +76,23 @@ pub proof fn strains_come_true(game: Game, id: ElephantId, block: Spot) {
       strain.after == next.cave.loads[strain.pillar]
         and strain.is_too_much() == next.cave.is_overloaded(strain.pillar)
     }
+  }
+}
+
+// While no roof is marked, a dig that cracks a pillar is never shown as safe.
+pub proof fn no_crack_is_a_surprise(game: Game, id: ElephantId, block: Spot, pillar: Spot) {
+  claim if game.after(:dig(id, block)) is some(next) and weigh(game, block) is some(forecast) {
+    if game.cave.is_calm() and next.cave.is_overloaded(pillar) {
+      forecast.strains.any(strain => strain.pillar == pillar and strain.is_too_much())
+    }
+  }
+
+  cave = game.cave
+  if cave.is_calm() and cave.terrain[pillar].is_pillar() {
+    roof.rock_is_nearest_to_itself(pillar, cave.supports[pillar])
+    prove cave.supports[pillar] == pillar
+    prove not cave.is_too_heavy(pillar)
+    prove not cave.is_overloaded(pillar)
   }
 }
 

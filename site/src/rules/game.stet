@@ -36,6 +36,10 @@ pub type Game {
   claim are_safe(@cave.terrain, @elephants)
   // No elephant is ever left shut in.
   claim every id in 0..elephant_count { leads_to_daylight(@cave.terrain, @elephants[id].spot) }
+  // Every tile on an overloaded pillar is marked.
+  claim every tile in 0..spot_count {
+    if @cave.is_too_heavy(tile) { @cave.is_warned(tile) }
+  }
   claim 0 <= @turn <= last_turn
 
 // No elephant is ever in rock or under rubble, and each has a tile to itself.
@@ -59,6 +63,10 @@ pub fn Game.new(terrain: Terrain, starts: [Spot]) -> Game? {
   way_in = routes.steps_from_outside(cave.terrain)
   if elephants.any(elephant => way_in[elephant.spot] is none) { return none }
   if all_spots.any(rock => cave.is_overloaded(rock)) { return none }
+  prove every tile in 0..spot_count { not cave.is_too_heavy(tile) } by {
+    grid.every_spot_is_listed(cave.supports[tile])
+  }
+
   Game { cave, elephants, turn: 0, ochre_fed: 0, slate_fed: 0 }
 }
 
@@ -72,7 +80,11 @@ pub fn Game.fed(self, herd: Herd) -> Int {
   if herd == :ochre { @ochre_fed } else { @slate_fed }
 }
 
-pub fn Game.is_over(self) -> Bool { @turn == last_turn or @cave.salt_left() == 0 }
+pub fn Game.is_over(self) -> Bool {
+  claim result == (@turn == 48 or not @cave.terrain.any(ground => ground.is_pillar()))
+
+  @turn == last_turn or @cave.salt_left() == 0
+}
 
 // The better-fed herd, or none if they're level.
 pub fn Game.leader(self) -> Herd? {
@@ -249,8 +261,8 @@ pub proof fn each_herd_is_warned(game: Game, first: Move, second: Move, tile: Sp
   }
 }
 
-// A warning is never missing or idle. Every tile on an overloaded pillar is marked, and a mark runs
-// its course whatever the herds do.
+// A warning is never missing or idle. Every tile on an overloaded pillar is marked, and each move
+// takes a mark one stage on, whatever the move is.
 pub proof fn overloaded_roof_falls(game: Game, move: Move, tile: Spot) {
   claim if game.after(move) is some(next) {
     cave = next.cave
@@ -259,6 +271,36 @@ pub proof fn overloaded_roof_falls(game: Game, move: Move, tile: Spot) {
     })
       and (if game.cave.warnings[tile] == :cracked { cave.warnings[tile] == :sagging })
       and (if game.cave.warnings[tile] == :sagging { cave.terrain[tile] == :rubble })
+  }
+}
+
+// A sound tile is marked only if its pillar is overloaded, and its mark then starts as amber.
+pub proof fn marks_have_a_cause(game: Game, move: Move, tile: Spot) {
+  claim if game.after(move) is some(next) and game.cave.warnings[tile] != :cracked {
+    next.cave.warnings[tile] == if next.cave.is_too_heavy(tile) { :cracked } else { :sound }
+  }
+}
+
+// Only the end of the night stops a mark. Until then there's always a move, and the second one
+// brings the roof down.
+pub proof fn marks_fall_unless_the_night_ends(game: Game, first: Move, second: Move, tile: Spot) {
+  claim if game.cave.warnings[tile] == :cracked and game.after(first) is some(middle) {
+    middle.cave.terrain[tile] != :rubble
+      and if middle.after(second) is some(last) { last.cave.terrain[tile] == :rubble }
+  }
+}
+
+// A move opens the one block that it digs, and the red roof falls. All other ground stays as it is.
+pub proof fn only_digs_and_falls_change_the_ground(game: Game, move: Move, tile: Spot) {
+  claim if game.after(move) is some(next) {
+    next.cave.terrain[tile]
+      == if game.cave.warnings[tile] == :sagging {
+        :rubble
+      } else if move is :dig(_, block) and block == tile {
+        :floor
+      } else {
+        game.cave.terrain[tile]
+      }
   }
 }
 

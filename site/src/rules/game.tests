@@ -1,3 +1,4 @@
+import ./cave { Warning }
 import ./ground { Ground }
 import ./sketch { at, game_in, hall, move_in, names, play }
 
@@ -69,6 +70,20 @@ test "the night ends after 24 rounds" {
 
   expect game.is_over() and game.moves().is_empty() and game.leader() is none
   expect game.round() == 24 and not is_allowed(game, "E5xF5") and not is_allowed(game, "wait")
+}
+
+test "roof that's marked in the last round never falls, and roof marked just before it does" {
+  idling = "B9-B8 K9-K8 B8-B9 K8-K9 ".repeat(11)
+  late = play(game_in(hall(), "E5 B6 B9 G5 K6 K9"), idling + "B9-B8")
+  for (ending, ground, warning, standing) in [
+    ("G5xF5 B8-B9 K9-K8", Ground.rubble, Warning.sound, "D10"),
+    ("K9-K8 E5xF5 K8-K9", Ground.white_salt, Warning.sagging, "E5"),
+    ("K9-K8 B8-B9 G5xF5", Ground.white_salt, Warning.cracked, "E5"),
+  ] {
+    end = play(late, ending)
+    expect end.is_over() and end.elephants[0].spot == at(standing)
+    expect (end.cave.terrain[at("F4")], end.cave.warnings[at("F4")]) == (ground, warning)
+  }
 }
 
 test "the night ends early if the salt runs out" {
