@@ -71,6 +71,8 @@ pub fn Game.new(terrain: Terrain, starts: [Spot]) -> Game? {
 }
 
 pub fn Game.mover(self) -> Herd {
+  claim (result == :ochre) == (@turn % 2 == 0)
+
   if @turn % turns_per_round == 0 { :ochre } else { :slate }
 }
 
@@ -103,12 +105,29 @@ pub fn Game.can_act(self, id: ElephantId) -> Bool {
   herd_of(id) == @mover() and not @is_resting(id) and not @is_over()
 }
 
+// Whether an elephant is one to four steps from `goal`, over floor that has no elephant on it.
+spec fn Game.is_a_walk_away(self, id: ElephantId, goal: Spot) -> Bool {
+  opaque
+  start = @elephants[id].spot
+  goal != start and ways.is_within(4, @cave.terrain, [start], @taken(), goal)
+}
+
 // How far an elephant could walk in one turn, going round the others.
 pub fn Game.reach(self, id: ElephantId) -> Steps {
+  claim every goal in 0..spot_count {
+    (result[goal] is not none and @is_free(goal)) == @is_a_walk_away(id, goal)
+  }
+
   routes.steps_within(@cave.terrain, @elephants[id].spot, @taken(), stride)
 }
 
-fn Game.taken(self) -> List<Spot> { @elephants.map(elephant => elephant.spot) }
+fn Game.taken(self) -> List<Spot> {
+  claim every spot in 0..spot_count {
+    result.has(spot) == @elephants.any(elephant => elephant.spot == spot)
+  }
+
+  @elephants.map(elephant => elephant.spot)
+}
 
 fn Game.is_free(self, spot: Spot) -> Bool {
   @cave.terrain[spot] == :floor and @elephants.all(elephant => elephant.spot != spot)
@@ -116,20 +135,73 @@ fn Game.is_free(self, spot: Spot) -> Bool {
 
 // One elephant's digs, and then its walks.
 pub fn Game.moves_of(self, id: ElephantId) -> List<Move> {
+  claim every move in result { move.elephant() == id and @is_legal(move) }
+  claim every spot in 0..spot_count {
+    if @is_legal(:dig(id, spot)) { result.has(:dig(id, spot)) }
+  }
+
+  claim every spot in 0..spot_count {
+    if @is_legal(:walk(id, spot)) { result.has(:walk(id, spot)) }
+  }
+
   if not @can_act(id) { return [] }
   reach = @reach(id)
   blocks = neighbors[@elephants[id].spot].filter(block => @cave.terrain[block].can_be_dug())
   goals = all_spots.filter(goal => reach[goal] is not none and @is_free(goal))
-  blocks.map(block => Move.dig(id, block)) + goals.map(goal => Move.walk(id, goal))
+  prove every spot in 0..spot_count {
+    blocks.has(spot) == @is_legal(:dig(id, spot)) and goals.has(spot) == @is_legal(:walk(id, spot))
+  } by {
+    grid.neighbors_are_adjacent(@elephants[id].spot, spot)
+    grid.every_spot_is_listed(spot)
+  }
+
+  (digs, walks) = (blocks.map(block => Move.dig(id, block)), goals.map(goal => Move.walk(id, goal)))
+  prove every block in blocks { digs.has(:dig(id, block)) }
+  prove every goal in goals { walks.has(:walk(id, goal)) }
+  digs + walks
 }
 
 pub fn Game.moves(self) -> List<Move> {
+  claim every move: Move { result.has(move) == @allows(move) }
+  claim result.is_empty() == @is_over()
+
   if @is_over() { return [] }
   moves = @mover().members().flat_map(id => @moves_of(id))
+  prove every move in moves { @is_legal(move) }
+  prove every move: Move {
+    if @is_legal(move) { moves.has(move) }
+  } by {
+    if move.elephant() is some(id) { prove @mover().members().has(id) and @moves_of(id).has(move) }
+  }
+
+  prove if moves.first() is some(first) { @is_legal(first) }
   if moves.is_empty() { [Move.wait] } else { moves }
 }
 
+// The walks and digs that the rules permit.
+spec fn Game.is_legal(self, move: Move) -> Bool {
+  id = move.elephant() else return false
+  (terrain, elephant) = (@cave.terrain, @elephants[id])
+  is_able = not @is_over() and (id < 3) == (@turn % 2 == 0) and elephant.rests_until <= @turn
+  is_able and match move {
+    :walk(_, goal) => @is_a_walk_away(id, goal)
+    :dig(_, block) => are_adjacent(elephant.spot, block) and terrain[block].can_be_dug()
+    :wait => false
+  }
+}
+
 pub fn Game.allows(self, move: Move) -> Bool {
+  claim if move != :wait { result == @is_legal(move) }
+
+  // A herd waits only if it has no move.
+  claim if move == :wait {
+    result == (not @is_over() and every other: Move { not @is_legal(other) })
+  }
+
+  prove every id in 0..elephant_count {
+    if @moves_of(id).first() is some(first) { @is_legal(first) }
+  }
+
   match move {
     :walk(id, goal) => @can_act(id) and @is_free(goal) and @reach(id)[goal] is not none
     :dig(id, block) => {

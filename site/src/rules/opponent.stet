@@ -27,6 +27,9 @@ pub fn choose(game: Game, level: Level) -> Trial? {
   // The move is legal, and was judged by the cave as the move really leaves it.
   claim if result is some(trial) { game.after(trial.move) == trial.outcome }
 
+  // It always finds a move.
+  claim (result is none) == game.is_over()
+
   var rng = random.new(game.turn + 1000 * game.cave.salt_left())
   var best: Trial? = none
   for trial in shortlist(game, first_breadth) {
@@ -45,6 +48,8 @@ fn shortlist(game: Game, breadth: Size) -> List<Trial> {
     game.after(trial.move) == trial.outcome
       and identical(trial.worth, prospects.appraise(trial.outcome, game.mover()))
   }
+
+  claim if breadth > 0 { result.is_empty() == game.is_over() }
 
   var trials = List<Trial>()
   for move in game.moves() {
