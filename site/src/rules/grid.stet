@@ -19,6 +19,8 @@ pub fn spot_at(x: Int, y: Int) -> Spot? {
 pub fn mirrored(spot: Spot) -> Spot { row(spot) * columns + columns - 1 - column(spot) }
 
 pub fn are_adjacent(a: Spot, b: Spot) -> Bool {
+  claim result == ((a - b).abs() == columns or ((a - b).abs() == 1 and a / columns == b / columns))
+
   (column(a) - column(b)).abs() + (row(a) - row(b)).abs() == 1
 }
 

@@ -23,6 +23,22 @@ pub fn Ground.has_roof(self) -> Bool { self != :outside and self != :rubble }
 
 pub fn Ground.can_be_dug(self) -> Bool { self == :rubble or @is_pillar() }
 
+// The other claims lean on the definitions above, so these hold them to the rules as they're told.
+claim (Ground.gray_salt.salt, Ground.gray_salt.strength) == (1, 5)
+claim (Ground.white_salt.salt, Ground.white_salt.strength) == (3, 4)
+claim (Ground.rose_salt.salt, Ground.rose_salt.strength) == (6, 3)
+claim every ground: Ground { ground.is_pillar() == (ground.salt != 0) }
+
+claim every ground: Ground {
+  ground.is_rock() == (ground is not :outside | :floor | :rubble)
+}
+
+claim every ground: Ground { ground.has_roof() == (ground.is_rock() or ground == :floor) }
+
+claim every ground: Ground {
+  ground.can_be_dug() == (ground is not :outside | :floor | :bedrock)
+}
+
 // What fills each tile of the map.
 pub type Terrain = List<Ground> where it.size == spot_count
 

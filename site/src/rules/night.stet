@@ -34,6 +34,18 @@ pub data Night { setup: Setup, turns: List<Turn>, game: Game }
 
 // A record that has been tampered with is followed up to its first illegal move.
 pub fn replay(record: Record) -> Night {
+  claim result.setup == record.setup and result.turns.size <= record.moves.size
+
+  // Each turn is the next saved move, played by the rules from where the last one left off.
+  claim every i, turn in result.turns {
+    turn.move == record.moves[i]
+      and turn.before.after(turn.move) == turn.after
+      and turn.after == (result.turns.get(i + 1)?.before else result.game)
+  }
+
+  // It stops only at a move that isn't allowed.
+  claim if record.moves.get(result.turns.size) is some(move) { not result.game.allows(move) }
+
   var game = maps.start(record.setup.site, record.setup.seed)
   var turns = List<Turn>()
   for move in record.moves {

@@ -26,6 +26,17 @@ pub fn prefers(tile: Spot, a: Spot, b: Spot) -> Bool {
   off_center(a) < off_center(b)
 }
 
+// The rule for ties as it's told, with the middle line between columns 6 and 7. The least wins.
+spec fn rank(tile: Spot, rock: Spot) -> (Int, Int, Int) {
+  (x, y) = (rock % 14, rock / 14)
+  (across, down) = (x - tile % 14, y - tile / 14)
+  (across * across + down * down, y, max(6 - x, x - 7))
+}
+
+pub proof fn ties_follow_the_rule(tile: Spot, a: Spot, b: Spot) {
+  claim prefers(tile, a, b) == (rank(tile, a) < rank(tile, b))
+}
+
 // The rule leaves no tie open: of two different rocks, a tile prefers exactly one.
 pub proof fn ties_are_settled(tile: Spot, a: Spot, b: Spot) {
   claim a == b or prefers(tile, a, b) != prefers(tile, b, a)
