@@ -39,6 +39,17 @@ test "a dot is red where an elephant would be shut in" {
   expect shut_in.r > 200 and shut_in.b < 60 and safe.b > 200
 }
 
+test "the blocks that the herd can dig have brackets, and no others do" {
+  tab = open_after("")
+  wait(1s)
+  marked = ["C4", "D4", "A6", "C6", "D6", "A7", "D7", "I4", "J6"].filter(tile => {
+    seen = color(tab, tile, dx: -46.0, dy: 38.0)
+    seen.r > 220 and seen.b < 130
+  })
+
+  expect marked.join(" ") == "D4 A6 C6 D6 D7"
+}
+
 test "with reduced motion, a move shows at once" {
   tab = open_after("")
   tab.set_reduced_motion(true)

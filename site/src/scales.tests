@@ -71,6 +71,27 @@ test "a walk under a cracked roof is offered with a warning" {
   expect text(tab, "#offer") == "Tembo can walk here."
 }
 
+// The fall at F4 will shut off the back left corner, which begins at E3.
+test "so is a walk to a tile that will be shut in, though its own roof is sound" {
+  tab = open_after("D5xD4 I8-J8 D8-C8 J8-I8 D5-E5 I5-G3 E5xF5")
+  point(tab, "E3")
+  expect text(tab, "#offer") == "Tembo can walk here, but would be in danger."
+}
+
+test "the scales don't say that the roof would hold while some of it is falling" {
+  tab = open_after("D5-E5 I8-J8 E5xF5")
+  point(tab, "L6")
+  expect text(tab, ".costs li") == "It would bring nothing more down tonight."
+}
+
+// F6 would move to F7, and E6 stays on D6.
+test "the map has a white arrow from each tile whose roof would move" {
+  tab = open_after("D5-E5 I8-J8")
+  point(tab, "F5")
+  wait(1s)
+  expect color(tab, "F6").b > 240 and color(tab, "E6").b < 150
+}
+
 test "the scales are emptied by a move, and when the pointer leaves" {
   tab = open_after("")
   click(tab, "C6")

@@ -1,5 +1,5 @@
 // Reads the warnings back from the canvas, as a player sees them.
-import test_tabs { BrowserTab, wait }
+import test_tabs { BrowserTab, css, wait }
 import ./player { click, color, open_after, point, text, tint }
 
 with test_tabs
@@ -39,6 +39,41 @@ test "amber and red roof are both shown, each on just its own tiles" {
   click(tab, "L6")
   wait(4s)
   expect marks(tab) == ("", "F3 E4 F5")
+}
+
+// The number of cracks across a tile of empty floor, which tells amber from red without color.
+fn cracks(tab: BrowserTab, tile: Str) -> Int {
+  [-20.0, 24.0].count(middle => {
+    List
+      .filled_by(9, i => color(tab, tile, dx: middle + F64(i - 4) * 2.0, dy: -24.0))
+      .any(seen => seen.r < 55)
+  })
+}
+
+test "amber roof has one crack, and red roof has two" {
+  tab = open_after(two_cracks)
+  wait(1s)
+  expect ["G3", "F3", "K4"].map(tile => cracks(tab, tile)) == [0, 1, 2]
+}
+
+// F4 and G4 are both white salt.
+test "the cracked pillar is tinted too, and the notice turns urgent with the red" {
+  tab = open_after("D5-E5 I8-J8 E5xF5")
+  wait(1s)
+  (amber, sound) = (color(tab, "F4", dy: 14.0), color(tab, "G4", dy: 14.0))
+  expect amber.g > 210 and amber.b < 215 and sound.b > 230
+  expect tab.count(css("#warning")) == 1 and tab.count(css("#warning.urgent")) == 0
+  click(tab, "L6")
+  wait(2s)
+  expect color(tab, "F4", dy: 14.0).g < 200 and tab.count(css("#warning.urgent")) == 1
+}
+
+test "rubble is painted on just the tiles that were marked" {
+  tab = open_after("D5-E5 I8-J8 E5xF5 K6xL6")
+  click(tab, "E7")
+  wait(5s)
+  heaps = watched.words().list().filter(tile => color(tab, tile, dx: 30.0, dy: 44.0).r < 50)
+  expect heaps.join(" ") == "F3 E4 F5"
 }
 
 test "the marks stay in every frame while a walk or a dig is acted out" {
