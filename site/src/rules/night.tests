@@ -7,6 +7,19 @@ test "a record reads back as the same game" (setup: Setup) {
   expect json.try_decode<Record>(json.encode(record)) == record
 }
 
+// If this fails, a change to the made-up caves or the rules has changed the games that people
+// saved.
+test "a game that was saved in an unmapped cave is still the same game" {
+  setup = `{"site":"unmapped","seed":7,"computer":"bull"}`
+  moves = [
+    `{"walk":[1,89]},{"dig":[3,51]},{"dig":[0,33]},{"dig":[3,64]}`,
+    `{"walk":[2,115]},{"walk":[3,51]},{"dig":[0,46]},{"dig":[3,52]}`,
+  ]
+
+  game = replay(json.decode<Record>("\{\"setup\":{setup},\"moves\":[{moves.join(",")}]}")).game
+  expect (game.turn, game.fed(:ochre), game.fed(:slate), game.cave.salt_left()) == (8, 4, 12, 81)
+}
+
 test "a replay stops at a move that isn't allowed" {
   night = replay(Record { moves: opening + [Move.dig(0, at("E4")), Move.dig(3, at("I6"))] })
   expect night.record().moves == opening and night.game.fed(:ochre) == 6
