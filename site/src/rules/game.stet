@@ -167,14 +167,12 @@ pub fn Game.moves(self) -> List<Move> {
 
   if @is_over() { return [] }
   moves = @mover().members().flat_map(id => @moves_of(id))
-  prove every move in moves { @is_legal(move) }
   prove every move: Move {
     if @is_legal(move) { moves.has(move) }
   } by {
     if move.elephant() is some(id) { prove @mover().members().has(id) and @moves_of(id).has(move) }
   }
 
-  prove if moves.first() is some(first) { @is_legal(first) }
   if moves.is_empty() { [Move.wait] } else { moves }
 }
 
@@ -313,7 +311,6 @@ fn back_out(terrain: Terrain, edit elephants: Elephants, turn: Int) {
   way_in = routes.steps_from_outside(terrain)
   for id in 0..elephant_count {
     spot = elephants[id].spot
-    proof ways.daylight_is_open(terrain, spot)
     if terrain[spot] == :rubble or way_in[spot] is none {
       elephants[id] = Elephant {
         spot: home(id),

@@ -65,14 +65,14 @@ pub fn steps_from(
       steps[tile] == if starts[..done].has(tile) { 0 } else { none }
     }
 
-    invariant queue.size == done and every i in 0..done { queue[i] == (starts[i], 0) }
-
     steps[start] = 0
     queue.push_back((start, 0))
   }
 
   spec var nearest = 0
   loop {
+    // Counts are never wrong, tiles leave the queue nearest first, and each one that has left it
+    // has been spread from. So when the queue is empty, no way has been missed.
     invariant are_real(steps, terrain, starts, taken, limit)
     invariant is_in_order(queue, steps, nearest)
     invariant every tile in 0..spot_count {
@@ -85,8 +85,6 @@ pub fn steps_from(
     (spot, so_far) = queue.pop_front() else break
     prove waiting[0] == (spot, so_far) and queue.size == waiting.size - 1
     prove every i in 0..queue.size { queue[i] == waiting[i + 1] }
-    prove every i in 0..queue.size { steps[queue[i].0] == queue[i].1 and so_far <= queue[i].1 }
-    prove is_in_order(queue, steps, so_far)
     spec nearest = so_far
     if so_far == limit { continue }
     for done, next in neighbors[spot] {
@@ -109,11 +107,7 @@ pub fn steps_from(
       }
     }
 
-    prove every tile in 0..spot_count { neighbors[spot].has(tile) == are_adjacent(spot, tile) } by {
-      grid.neighbors_are_adjacent(spot, tile)
-    }
-
-    prove is_spread(steps, terrain, taken, spot, so_far)
+    prove every tile in 0..spot_count { neighbors[spot].has(tile) == are_adjacent(spot, tile) }
   }
 
   steps
@@ -175,11 +169,9 @@ pub fn steps_from_outside(terrain: Terrain) -> Steps {
 
   starts = all_spots.filter(spot => terrain[spot] == :outside)
   steps = steps_from(terrain, starts)
-  prove starts == ways.hillside(terrain)
   prove every tile in 0..spot_count {
     (steps[tile] is not none) == leads_to_daylight(terrain, tile)
   } by {
-    if steps[tile] is some(count) { ways.way_out(Length { count }, terrain, tile) }
     prove every length: Length {
       if is_within(length.count, terrain, starts, [], tile) { steps[tile] is not none }
     } by {

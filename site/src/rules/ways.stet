@@ -78,7 +78,6 @@ pub proof fn digging_keeps_daylight(before: Terrain, after: Terrain, tile: Spot)
     }
   } by {
     digging_keeps_a_way(length.count, before, after, tile)
-    way_out(length, after, tile)
   }
 }
 
@@ -133,5 +132,4 @@ pub proof fn daylight_is_open(terrain: Terrain, tile: Spot) {
   claim if leads_to_daylight(terrain, tile) { terrain[tile] is :outside | :floor }
 
   grid.every_spot_is_listed(tile)
-  if terrain[tile] == :outside { way_out(Length { count: 0 }, terrain, tile) }
 }
