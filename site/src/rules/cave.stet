@@ -37,6 +37,9 @@ pub fn Cave.new(take terrain: Terrain) -> Cave {
 }
 
 pub fn Cave.is_overloaded(self, rock: Spot) -> Bool {
+  claim result == (@terrain[rock].is_pillar() and @is_too_heavy(rock))
+
+  proof roof.rock_is_nearest_to_itself(rock, @supports[rock])
   @terrain[rock].is_pillar() and @loads[rock] > @terrain[rock].strength
 }
 

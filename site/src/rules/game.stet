@@ -359,6 +359,18 @@ pub proof fn marks_fall_unless_the_night_ends(game: Game, first: Move, second: M
   }
 }
 
+// A dig feeds its herd the block's salt, and nothing else feeds anyone.
+pub proof fn only_salt_feeds(game: Game, move: Move, herd: Herd) {
+  claim if game.after(move) is some(next) {
+    next.fed(herd) - game.fed(herd)
+      == if move is :dig(id, block) and (id < 3) == (herd == :ochre) {
+        game.cave.terrain[block].salt
+      } else {
+        0
+      }
+  }
+}
+
 // A move opens the one block that it digs, and the red roof falls. All other ground stays as it is.
 pub proof fn only_digs_and_falls_change_the_ground(game: Game, move: Move, tile: Spot) {
   claim if game.after(move) is some(next) {

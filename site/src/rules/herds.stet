@@ -7,6 +7,8 @@ pub table Herd | label: Str {
 }
 
 pub fn Herd.rival(self) -> Herd {
+  claim result != self
+
   if self == :ochre { :slate } else { :ochre }
 }
 
