@@ -34,44 +34,70 @@ last move. The game is kept in the browser, and every tab shows the same one.
   the tile then needs carrying again.
 - An elephant that would be buried, or shut off from daylight, backs out to the hillside and misses
   its herd's next two turns.
-- The night ends after 24 rounds, or when no salt is left. Equal herds draw.
+- The night ends after 24 rounds, or when no salt is left. Equal herds draw. Roof that's still marked
+  then never falls, so a mark made in the last round is painted, but harms nobody and gets no notice.
 
-The scales assume that nobody digs again before the roof falls, and leave out what's already falling.
+A mark is amber with one crack, and then red with two. Between moves, an elephant that has to get
+clear has a "!" over it.
+
+The scales assume that nobody digs again before the roof falls. They leave out what's already
+falling, and what the night will end too soon for. The loads that they list are those at the end of
+the turn, once any red roof is down.
 
 ## What's proved
 
-`stet prove` shows these for every position, in calls that return. They take as given the short
-definitions in ground.stet of what's rock, what has a roof and how strong it is, which are only tested.
+`stet prove` shows these for every position, in calls that return. They're about the rules, and stop
+short of the page: all that it paints and says is only tested. So is that a game can start at all.
 
-- **Each roof tile's load is assigned exactly once.** Every tile rests on the rock that the rule above
-  prefers to all others, a rock's load is the number of tiles on it, and the loads add up to the
-  number of roof tiles. The rule leaves no tie open, and treats the left and right of the cave alike.
-  That its formula is the one given above is only tested.
+- **Each roof tile's load is assigned exactly once.** Every tile rests on the nearest rock, with ties
+  settled as above. A rock's load is the number of tiles on it, and the loads add up to the number of
+  roof tiles. The rule leaves no tie open, and treats the left and right of the cave alike. Each
+  salt's worth and strength are as above.
 - **Nothing collapses without a full round of warning.** A game starts with no marks, and a tile that
-  becomes rubble was marked during both of the last two moves, one by each herd. After any move, every
-  tile on an overloaded pillar is marked, a sound tile is marked for no other reason, and a mark
-  always runs its course. Painting the marks is only tested.
-- **Elephants are safe.** None is ever in rock, under rubble or on another's tile. One that stays
-  where rubble falls ends up at its own place on the hillside, with two rounds of rest. Finding the
-  ones that are shut in is only tested, and so is where an elephant can walk.
-- **The opponent recalculates the loads before it digs.** Its move is a legal one, and each move that
-  it considers is appraised on the cave as that move really leaves it, whose loads are proved right
-  as above. That it always finds a move, and that it judges well, are only tested.
+  becomes rubble was marked during both of the last two moves, one by each herd. Every tile on an
+  overloaded pillar is marked, and a sound tile is marked for no other reason. A marked tile falls
+  with the second move after it was marked, unless the night ends first. The ground changes in no
+  other way, except for the one block that's dug.
+- **Elephants are safe.** None is ever in rock, under rubble, on another's tile or shut in. One that a
+  move leaves with no way to daylight is at its own place on the hillside, and misses its herd's next
+  two turns. Any other stays where its herd left it, and loses no time. Which place on the hillside
+  is whose is only tested.
+- **The moves that are allowed are exactly those above,** down to the four steps, the going round
+  other elephants and the waiting. The night ends just when the rules say, and until then there's
+  always a move.
+- **The opponent recalculates the loads before it digs.** It always finds a move, that move is legal,
+  and each one that it considers is appraised on the cave as that move really leaves it. The move
+  that's chosen for the slate herd comes from the level in the saved game. That the page saves the
+  level that was picked and plays that move, and that the opponent judges well, are only tested.
+- **The scales' new loads come true.** For a dig that can be made, each pillar that they list gets the
+  load that they give it, and is overloaded exactly if they say so. While no roof is marked, they list
+  every pillar that the dig would overload. Their other figures, and who is in danger, are only tested.
 - **A move feeds only the herd that makes it,** by the salt in the block that it digs, and the herd
   that's called the leader is the better fed.
+- **A saved game is replayed by the rules,** move by move, up to the first that isn't allowed.
+  Setting up its cave is only tested.
 
 ## What's only tested
 
 - Random whole games are compared, move for move, with a slow model that has its own roof, routes and
   timing (site/src/rules/model.tests).
-- The scales' figures are compared with ones worked out by hand, and the rubble that they foretell
-  with what then falls in random games.
+- For each dig on offer in such games, the scales' figures are compared with what the model does
+  with and without it: the loads, the tiles buried and closed, the salt lost and who must get clear.
+  So is who is in danger. Cases worked out by hand cover a second crack while roof is falling, the
+  last round and the last salt.
+- The warnings are read back from the canvas: amber and red together, their cracks, the marks while
+  a move is acted out, the "!" and the rubble (site/src/warnings.tests).
+- Each level is picked on the page, in a position where all three answer differently, and gives its
+  own answer. A hint is the Matriarch's.
 - Every cave starts stable, symmetrical and connected.
 - The opponent leaves a block that would shut its own herd in, and takes it if the pillar can bear
   it or if it would shut in the other herd. Each level outscores the one below in a few fixed games.
 - Page tests play by mouse, finger and keys, and read back the score, the warnings, the scales, the
   journal and the canvas's pixels. They cover reloads, two tabs, a full or damaged store, undo while
   the computer is thinking, and five window sizes.
+
+Two things are checked at run time: that a cave can stand when a game starts in it, and the guards on
+indexes and sums.
 
 The tests check which sounds a turn asks for, but nobody has listened to them. The page hasn't been
 tried with a screen reader.
@@ -80,13 +106,14 @@ tried with a screen reader.
 
 | In site/src | |
 |-|-|
-| rules/ | The game, the forecast and the opponent, with no vars or views. Start at roof.stet, cave.stet and game.stet. |
+| rules/ | The game, the forecast and the opponent, with no vars or views. Start at roof.stet, cave.stet and game.stet. ways.stet is only for the proofs. |
 | paint/ | The canvas. scene.stet paints a frame, and playback.stet times a turn's animation. |
 | session.stet, controls.stet, commands.stet | The saved game, what's aimed at, and the keys. |
 | The rest | The views, their words and the sound. |
 
 A saved game is just its cave and its moves, so changing a map or a rule changes the games that people
-have saved. A replay stops at the first move that's no longer allowed.
+have saved. A replay stops at the first move that's no longer allowed. night.tests keeps one saved
+game, so that a change to the made-up caves is noticed.
 
 It uses Stet's look, icons, dialogs and shortcuts. These parts might have fitted, and were left:
 
