@@ -7,18 +7,23 @@ import ./rules/sketch
 
 const cave = css("canvas")
 
-// Opens the page in Kitum for two people, after moves such as "D5-E5 I5xI4".
-pub fn open_after(moves: Str, setup: Setup = Setup { computer: none }) -> BrowserTab {
+// The saved game that has moves such as "D5-E5 I5xI4".
+pub fn record_of(moves: Str, setup: Setup) -> Record {
   var record = Record { setup }
   for written in moves.words() {
     record.moves.push(sketch.move_in(night.replay(record).game, written))
   }
 
   expect night.replay(record).turns.size == record.moves.size
+  record
+}
+
+// Opens the page after some moves, in Kitum for two people unless `setup` says otherwise.
+pub fn open_after(moves: Str, setup: Setup = Setup { computer: none }) -> BrowserTab {
   tab = open_blank_tab()
   tab.resize(1280, 800)
   tab.set_frame_rate(5)
-  tab.store(:local, "salt-cave", json.encode(record))
+  tab.store(:local, "salt-cave", json.encode(record_of(moves, setup)))
   tab.visit("/")
   tab
 }

@@ -1,6 +1,6 @@
 import json
 import test_tabs { BrowserTab, wait }
-import ./player { click, open_after }
+import ./player { click, open_after, record_of }
 import ./rules/opponent { Level }
 import ./rules/sketch
 
@@ -40,4 +40,14 @@ test "a hint is the Matriarch's move" {
   tab.click("Hint")
   tab.press("enter")
   expect last_move(tab) == reply_of(:matriarch)
+}
+
+// A tab that's frozen in the background doesn't hear what another one saves.
+test "a tab that was left while the computer was thinking doesn't undo the moves made since" {
+  tab = open_after("D5-E5", setup: Setup {})
+  tab.hide()
+  newer = json.encode(record_of("D5-E5 I5xI4 E5xF5 K6xJ6", Setup {}))
+  tab.store(:local, "salt-cave", newer, is_heard: false)
+  wait(3s)
+  expect tab.stored(:local, "salt-cave") == newer
 }
