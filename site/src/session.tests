@@ -1,6 +1,6 @@
 import json
 import test_tabs { BrowserTab, wait }
-import ./player { click, open_after, record_of }
+import ./player { click, open_after, record_of, score }
 import ./rules/opponent { Level }
 import ./rules/sketch
 
@@ -50,4 +50,22 @@ test "a tab that was left while the computer was thinking doesn't undo the moves
   tab.store(:local, "salt-cave", newer, is_heard: false)
   wait(3s)
   expect tab.stored(:local, "salt-cave") == newer
+}
+
+type Change = reply | move | undo | new_game
+
+test "whatever a tab that's behind tries, it catches up and keeps the newer game" (change: Change) {
+  set_time_limit(120s)
+  setup = Setup { computer: if change == :reply { Level.calf } else { none } }
+  tab = open_after("D5-E5", setup: setup)
+  newer = json.encode(record_of("D5-E5 I5xI4 E5xF5 K6xJ6", setup))
+  tab.store(:local, "salt-cave", newer, is_heard: false)
+  match change {
+    :reply => wait(2s)
+    :move => click(tab, "L6")
+    :undo => tab.click("Undo")
+    :new_game => for control in ["New", "Enter the cave"] { tab.click(control) }
+  }
+
+  expect tab.stored(:local, "salt-cave") == newer and score(tab) == "6 | Round 3 of 24 | 4"
 }
