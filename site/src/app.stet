@@ -8,8 +8,12 @@ import ./result { Result }
 import ./scales { Scales }
 import ./scoreboard { Scoreboard }
 import ./session
+import ./sound
 import ./status { Status }
 import ./toolbar { Toolbar }
+
+// Nothing saves a game without checking first that no other tab has moved on.
+claim never uses Storage.set except [session.save, sound.toggle]
 
 var listener = shortcuts.Listener()
 

@@ -81,6 +81,27 @@ test "the game goes on when it can't be saved" {
   expect score(tab) == "3 | Round 2 of 24 | 1"
 }
 
+test "moves that couldn't be saved are saved with the next one that can" {
+  tab = open_after("B6xC6")
+  tab.set_storage_full(true)
+  for tile in ["I4", "A6"] { click(tab, tile) }
+  tab.set_storage_full(false)
+  click(tab, "J6")
+  tab.reload()
+  expect score(tab) == "4 | Round 3 of 24 | 4"
+}
+
+test "a game can be played over a saved one that's unreadable, or has a move that isn't allowed" {
+  for damaged in [`{"moves": 7}`, `{"moves": ["wait"]}`] {
+    tab = open_after("")
+    tab.store(:local, "salt-cave", damaged)
+    click(tab, "C6")
+    tab.reload()
+    expect player.text(tab, "#fed-ochre") == "3"
+    tab.close()
+  }
+}
+
 test "the moves are listed with the newest first" {
   tab = open_after("D5-E5 K6xJ6")
   click(tab, "F5")

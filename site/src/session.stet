@@ -19,14 +19,21 @@ pub fn play(move: Move) {
   if not @game.allows(move) { return }
   var record = @night.record()
   record.moves.push(move)
-  @saved.set(record)
+  save(record)
 }
 
 pub fn undo() {
-  if @night.undone() is some(record) { @saved.set(record) }
+  if @night.undone() is some(record) { save(record) }
 }
 
-pub fn start(setup: Setup) { @saved.set(Record { setup }) }
+pub fn start(setup: Setup) { save(Record { setup }) }
+
+// A change is meant for the game that this tab shows. If another tab has moved on from that, the
+// change is dropped, and this tab catches up.
+fn save(record: Record) {
+  shown = @saved.value
+  @saved.change(it => if it == shown { it = record })
+}
 
 task reply {
   run while not @needs_a_person

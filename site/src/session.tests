@@ -54,8 +54,8 @@ test "a tab that was left while the computer was thinking doesn't undo the moves
 
 type Change = reply | move | undo | new_game
 
-test "whatever a tab that's behind tries, it catches up and keeps the newer game" (change: Change) {
-  set_time_limit(120s)
+test "whatever a tab that's behind tries, it catches up and keeps the newer game" {
+  change = each(Change.all)
   setup = Setup { computer: if change == :reply { Level.calf } else { none } }
   tab = open_after("D5-E5", setup: setup)
   newer = json.encode(record_of("D5-E5 I5xI4 E5xF5 K6xJ6", setup))
