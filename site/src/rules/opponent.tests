@@ -73,3 +73,12 @@ test "each level beats the one below it" {
   expect Site.all.sum(site => margin(site, :bull, :calf)) > 0
   expect margin(:kitum, :matriarch, :bull) > 0
 }
+
+// Eating F5 would crack F4, and threaten to shut in E3 and G3. But it's their herd's last move.
+test "it doesn't leave its last mouthful for fear of roof that will never fall" {
+  var terrain = temptation()
+  terrain[at("F5")] = :gray_salt
+  idling = "E3-E2 K9-K8 E2-E3 K8-K9 ".repeat(11) + "E7-E5 K9-K8"
+  game = play(game_in(terrain, "E7 E3 G3 I9 J9 K9"), idling)
+  expect game.turn == 46 and choice(game, :matriarch) == move_in(game, "E5xF5")
+}
