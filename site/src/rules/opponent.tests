@@ -1,3 +1,4 @@
+import random
 import ./ground { Terrain }
 import ./herds { Herd }
 import ./maps { Site }
@@ -81,4 +82,31 @@ test "it doesn't leave its last mouthful for fear of roof that will never fall" 
   idling = "E3-E2 K9-K8 E2-E3 K8-K9 ".repeat(11) + "E7-E5 K9-K8"
   game = play(game_in(terrain, "E7 E3 G3 I9 J9 K9"), idling)
   expect game.turn == 46 and choice(game, :matriarch) == move_in(game, "E5xF5")
+}
+
+// The lead that the herd to move ends with, if both play perfectly. It tries every move.
+fn best_lead(game: Game) -> Int {
+  game.moves().filter_map(move => game.after(move)).map(next => -best_lead(next)).max()
+    else game.fed(game.mover()) - game.fed(game.mover().rival())
+}
+
+test "in the last round, the Matriarch's move is the best that there is" {
+  set_time_limit(120s)
+  var with_marks = 0
+  for seed in 0..200 {
+    var rng = random.new(seed)
+    var game = maps.start(Site.all[seed % 4], seed)
+    while rng.choice(game.moves()) is some(any_move) {
+      if game.turn >= 46 and choose(game, :matriarch) is some(trial) {
+        expect -best_lead(trial.outcome) == best_lead(game)
+        if not trial.outcome.cave.is_calm() { with_marks += 1 }
+      }
+
+      // Walking about until late leaves salt to be eaten, and pillars to be cracked.
+      digs = game.moves().filter(move => game.turn >= 42 and move is :dig(_, _))
+      game = game.after(rng.choice(digs) else any_move) else panic("a listed move is allowed")
+    }
+  }
+
+  expect with_marks >= 100
 }
