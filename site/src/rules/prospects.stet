@@ -20,24 +20,40 @@ pub fn appraise(game: Game, herd: Herd) -> F64 {
   lead = F64(game.fed(herd) - game.fed(herd.rival()))
   if game.is_over() { return lead }
 
-  terrain: Terrain = List.filled_by(spot_count, tile => {
-    if game.cave.is_warned(tile) { :rubble } else { game.cave.terrain[tile] }
-  })
-
-  threatened = threatened_in(game, terrain)
-  ours = turns_to_each_block(game, terrain, herd, threatened)
-  theirs = turns_to_each_block(game, terrain, herd.rival(), threatened)
-  fleeing = threatened.sum(id => if herds.herd_of(id) == herd { 1 } else { -1 })
+  (ours, theirs) = (prospect_of(game, herd), prospect_of(game, herd.rival()))
   lead
-    - cost_of_fleeing * F64(fleeing)
-    + menu(game, terrain, herd, ours, theirs)
-    - menu(game, terrain, herd.rival(), theirs, ours)
+    - cost_of_fleeing * F64(ours.fleeing - theirs.fleeing)
+    + menu(game, ours.terrain, herd, ours.turns, theirs.turns)
+    - menu(game, theirs.terrain, herd.rival(), theirs.turns, ours.turns)
 }
 
-fn threatened_in(game: Game, terrain: Terrain) -> List<ElephantId> {
+// The ground that a herd has to reckon with, how many of its elephants that would catch, and its
+// turns to each block.
+data Prospect { terrain: Terrain, fleeing: Int, turns: List<Int> }
+
+fn prospect_of(game: Game, herd: Herd) -> Prospect {
+  terrain = ground_at_last_move(game, herd)
+  threatened = threatened_in(game, terrain, herd)
+  turns = turns_to_each_block(game, terrain, herd, threatened)
+  Prospect { terrain, fleeing: threatened.size, turns }
+}
+
+// Roof that falls after a herd's last move costs it nothing, so that's left standing.
+fn ground_at_last_move(game: Game, herd: Herd) -> Terrain {
+  moves_before = last_turn - game.turn - (if herd == :ochre { 2 } else { 1 })
+  List.filled_by(spot_count, tile => {
+    match game.cave.warnings[tile] {
+      :sagging if moves_before >= 1 => :rubble
+      :cracked if moves_before >= 2 => :rubble
+      else => game.cave.terrain[tile]
+    }
+  })
+}
+
+fn threatened_in(game: Game, terrain: Terrain, herd: Herd) -> List<ElephantId> {
   if game.cave.is_calm() { return [] }
   way_in = routes.steps_from_outside(terrain)
-  herds.everyone.filter(id => way_in[game.elephants[id].spot] is none)
+  herd.members().filter(id => way_in[game.elephants[id].spot] is none)
 }
 
 // What the blocks within a herd's reach are worth to it. It can only eat one at a time, so the best
