@@ -1,5 +1,5 @@
 import test_tabs { BrowserTab, css, wait }
-import ./player { click, color, open_after, score, text }
+import ./player { click, color, drag, open_after, score, text }
 import ./rules/night { Setup }
 
 with test_tabs
@@ -69,6 +69,15 @@ test "an elephant can be dragged to a tile, and a drag that leaves the cave make
   player.point(tab, "C5")
   tab.pointer_up()
   expect text(tab, "[role=log] li") == "Bibi walks to C5."
+}
+
+// F3 is too far for Chui, but not for Asha.
+test "dragging an elephant too far doesn't send another in its place" {
+  tab = open_after("")
+  drag(tab, "D8", "F3")
+  expect text(tab, "[role=log] li") == ""
+  click(tab, "F3")
+  expect text(tab, "[role=log] li") == "Asha walks to F3."
 }
 
 test "a finger that slides off, as for a scroll, makes no move" {

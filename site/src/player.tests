@@ -46,6 +46,13 @@ pub fn click(tab: BrowserTab, tile: Str) {
   tab.pointer_up()
 }
 
+pub fn drag(tab: BrowserTab, from: Str, to: Str) {
+  point(tab, from)
+  tab.pointer_down()
+  point(tab, to)
+  tab.pointer_up()
+}
+
 pub fn touch(tab: BrowserTab, tile: Str) {
   (x, y) = place(tab, tile)
   tab.finger_down(cave, x, y)
