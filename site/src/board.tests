@@ -1,6 +1,8 @@
 import test_tabs { BrowserTab, css, wait }
-import ./player { click, color, drag, open_after, score, text }
-import ./rules/night { Setup }
+import ./player { click, color, drag, last_move, open_after, score, text }
+import ./rules/night { Record, Setup }
+import ./rules/game { Move }
+import ./rules/sketch
 
 with test_tabs
 
@@ -78,6 +80,20 @@ test "dragging an elephant too far doesn't send another in its place" {
   expect text(tab, "[role=log] li") == ""
   click(tab, "F3")
   expect text(tab, "[role=log] li") == "Asha walks to F3."
+}
+
+test "a drag makes the dragged elephant's own move, if it has one, and no other" {
+  from = each("D5", "B6", "D8", "I5")
+  game = night.replay(Record {}).game
+  id = game.elephant_at(sketch.at(from)) else panic("an elephant starts at {from}")
+  tab = open_after("")
+  for to in ["F3", "C5", "B9", "C6", "D4", "D7", "H5"] {
+    goal = sketch.at(to)
+    own = [Move.walk(id, goal), Move.dig(id, goal)].first_where(move => game.allows(move))
+    drag(tab, from, to)
+    expect last_move(tab) == own
+    tab.press("u")
+  }
 }
 
 test "a finger that slides off, as for a scroll, makes no move" {

@@ -1,6 +1,7 @@
 // Helpers that use the page as a player does.
 import json
 import test_tabs { BrowserTab, TestColor, css, open_blank_tab }
+import ./rules/game { Move }
 import ./rules/grid
 import ./rules/night { Record, Setup }
 import ./rules/sketch
@@ -62,6 +63,11 @@ pub fn touch(tab: BrowserTab, tile: Str) {
 pub fn text(tab: BrowserTab, selector: Str) -> Text { tab.texts(css(selector)).join(" | ") }
 
 pub fn score(tab: BrowserTab) -> Text { text(tab, "#fed-ochre, #fed-slate, #round") }
+
+pub fn last_move(tab: BrowserTab) -> Move? {
+  record = try json.try_decode<Record>(try tab.stored(:local, "salt-cave"))
+  record.moves.last()
+}
 
 // The color of the canvas at a tile, once it has been painted.
 pub fn color(tab: BrowserTab, tile: Str, dx: F64 = 0.0, dy: F64 = 0.0) -> TestColor {

@@ -1,6 +1,6 @@
 import json
-import test_tabs { BrowserTab, wait }
-import ./player { click, open_after, record_of, score }
+import test_tabs { wait }
+import ./player { click, last_move, open_after, record_of, score }
 import ./rules/opponent { Level }
 import ./rules/sketch
 
@@ -9,11 +9,6 @@ with test_tabs
 // What a level would answer to D5-E5 in Kitum.
 fn reply_of(level: Level) -> Move? {
   opponent.choose(sketch.play(night.replay(Record {}).game, "D5-E5"), level)?.move
-}
-
-fn last_move(tab: BrowserTab) -> Move? {
-  record = try json.try_decode<Record>(try tab.stored(:local, "salt-cave"))
-  record.moves.last()
 }
 
 // The tests below can tell the levels apart only while this holds.
