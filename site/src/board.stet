@@ -60,19 +60,22 @@ fn hover(event: PointerEvent) {
   if not event.touch { controls.aim_at(spot_of(event)) }
 }
 
-// Picking an elephant as soon as it's pressed lets a mouse drag it to where it should go.
 fn grab(event: PointerEvent) {
-  if event.touch { return }
-  spot = spot_of(event) else return
-  controls.aim_at(spot)
-  if session.game.elephant_at(spot) is some(id) { controls.pick(id) }
+  if event.touch or event.button != 0 { return }
+  if spot_of(event) is some(spot) { controls.grab(spot) }
+}
+
+fn leave(event: PointerEvent) {
+  controls.let_go()
+  if not event.touch { controls.aim_at(none) }
 }
 
 fn press_tile(event: PointerEvent) {
   // The second half of a double click would make a second move.
-  if event.click_count > 1 and not event.touch { return }
+  is_repeat = event.click_count > 1 and not event.touch
   sound.wake()
-  if spot_of(event) is some(spot) { controls.press(spot) }
+  if not is_repeat and spot_of(event) is some(spot) { controls.press(spot) }
+  controls.let_go()
 }
 
 fn press_key(event: KeyEvent) {
@@ -87,7 +90,7 @@ pub view Board() {
     role="presentation"
     on.pointermove={hover(event)}
     on.pointerdown={grab(event)}
-    on.pointerleave={if not event.touch { controls.aim_at(none) }}
+    on.pointerleave={leave(event)}
     on.click={press_tile(event)}
   >
     <canvas

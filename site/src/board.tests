@@ -96,6 +96,25 @@ test "a drag makes the dragged elephant's own move, if it has one, and no other"
   }
 }
 
+test "an elephant that's been let go leaves the others free to move" {
+  tab = open_after("")
+  ending = each("click", "double click", "right click", "outside")
+  player.point(tab, "D8")
+  match ending {
+    "click" => click(tab, "D8")
+    "double click" => tab.double_click(css("canvas"))
+    "right click" => tab.right_click(css("canvas"))
+    else => {
+      tab.pointer_down()
+      tab.point_at(css("canvas"), 1000.0, 300.0)
+      tab.pointer_up()
+    }
+  }
+
+  player.point(tab, "F3")
+  expect text(tab, "#offer") == "Asha can walk here."
+}
+
 test "a finger that slides off, as for a scroll, makes no move" {
   tab = open_after("")
   player.touch(tab, "C6")

@@ -10,6 +10,9 @@ import ./session
 // The elephant that each herd last picked or moved.
 var picked: List<ElephantId?> = [none, none]
 
+// The elephant that the mouse is dragging.
+var held: ElephantId? = none
+
 pub var aim: Spot? = none
 pub var shows_roof = false
 
@@ -19,9 +22,10 @@ pub live leader: ElephantId? = if session.needs_a_person {
   none
 }
 
-// The move that a press would make.
+// The move that a press would make. No other elephant stands in for one that's being dragged.
 pub live offer: Move? = if session.needs_a_person and @aim is some(aim) {
-  intent.move_to(session.game, @leader, aim)
+  move = intent.move_to(session.game, @leader, aim)
+  if @held is none or move?.elephant() == @held { move } else { none }
 } else {
   none
 }
@@ -37,6 +41,15 @@ pub fn aim_at(spot: Spot?) { @aim = spot }
 pub fn toggle_roof() { @shows_roof = not @shows_roof }
 
 pub fn pick(id: ElephantId) { @picked[Int(herds.herd_of(id))] = id }
+
+// Picking an elephant as soon as it's pressed lets a mouse drag it to where it should go.
+pub fn grab(spot: Spot) {
+  @aim = spot
+  @held = session.game.elephant_at(spot)
+  if @held is some(id) { pick(id) }
+}
+
+pub fn let_go() { @held = none }
 
 pub fn pick_next() {
   current = @leader else return
