@@ -33,6 +33,14 @@ test "Enter goes to the cave after aiming, and not to the last button" {
   expect tab.attribute("Roof", "aria-pressed") == "true"
 }
 
+test "U takes back one move, however long it's held" {
+  tab = open_after("D8-C8 I8-J8 C8-D8 J8-I8 ".repeat(3))
+  tab.key_down("u")
+  for _ in 0..12 { tab.key_repeat("u") }
+  tab.key_up("u")
+  expect tab.count(css("[role=log] li")) == 11
+}
+
 test "keys don't reach the game while the rules are open" {
   tab = open_after("B6xC6")
   tab.press("?")
