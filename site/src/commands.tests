@@ -41,6 +41,38 @@ test "U takes back one move, however long it's held" {
   expect tab.count(css("[role=log] li")) == 11
 }
 
+// Whether the page changes when a key that's already down repeats.
+fn does_repeat(tab: BrowserTab, key: Str) -> Bool {
+  tab.key_down(key)
+  before = tab.screen()
+  tab.key_repeat(key)
+  tab.key_up(key)
+  tab.screen() != before
+}
+
+test "of all the shortcuts, only the arrows repeat" {
+  repeating = all.filter(command => {
+    tab = open_after("D5-E5 I8-J8")
+    repeats = does_repeat(tab, command.keys)
+    tab.close()
+    repeats
+  })
+
+  expect repeating.map(command => command.keys).join(" ") == "up down left right"
+}
+
+test "Enter that's held on Hint doesn't go on to make the move" {
+  tab = open_after("")
+  tab.focus("Hint")
+  expect not does_repeat(tab, "enter") and text(tab, "#offer").contains(" can ")
+}
+
+test "Enter that's held on the Undo button takes back one move" {
+  tab = open_after("D5-E5 I8-J8")
+  tab.focus("Undo")
+  expect not does_repeat(tab, "enter") and tab.count(css("[role=log] li")) == 1
+}
+
 test "keys don't reach the game while the rules are open" {
   tab = open_after("B6xC6")
   tab.press("?")
