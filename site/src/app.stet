@@ -17,11 +17,14 @@ claim never uses Storage.set except [session.save, sound.toggle]
 
 var listener = shortcuts.Listener()
 
+// Only the aim goes on moving while a key is held. An undo that did would wipe out the game.
+fn press_shortcut(event: KeyEvent) {
+  action = @listener.press(event, commands.all) else return
+  if not event.repeat or action is :step(_, _) { commands.run(action) }
+}
+
 view Page() {
-  <main
-    class="night dark"
-    on.keydown={if @listener.press(event, commands.all) is some(action) { commands.run(action) }}
-  >
+  <main class="night dark" on.keydown={press_shortcut(event)}>
     <header><h1>"Pillars of the Salt Cave"</h1></header>
     <Scoreboard/>
     <div class="stage">

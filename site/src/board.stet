@@ -82,7 +82,7 @@ fn press_key(event: KeyEvent) {
   if event.key is not "Enter" | " " { return }
   event.prevent_default()
   sound.wake()
-  if controls.aim is some(aim) { controls.press(aim) }
+  if not event.repeat and controls.aim is some(aim) { controls.press(aim) }
 }
 
 pub view Board() {
