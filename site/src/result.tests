@@ -1,5 +1,5 @@
 import test_tabs { css, wait }
-import ./player { click, open_after, score, text }
+import ./player { click, open_after, point, score, text }
 import ./rules/night { Setup }
 
 with test_tabs
@@ -17,6 +17,19 @@ test "the better-fed herd wins when the last round ends" {
   tab.click("See the cave")
   click(tab, "C6")
   expect score(tab) == "1 | Round 24 of 24 | 3" and tab.count(css(".result")) == 0
+}
+
+// "See the cave" is about to appear over F6.
+test "a double click on the last move doesn't dismiss the result" {
+  tab = open_after(idling() + "B6xA6 I5-G6 D8-C8")
+  point(tab, "F6")
+  for _ in 0..2 {
+    tab.pointer_down()
+    tab.pointer_up()
+  }
+
+  wait(3s)
+  expect text(tab, ".result h2") == "The Ochre herd is better fed"
 }
 
 test "equal herds draw, and can play again" {
