@@ -32,6 +32,18 @@ test "a double click on the last move doesn't dismiss the result" {
   expect text(tab, ".result h2") == "The Ochre herd is better fed"
 }
 
+// `point` fails if anything lies over the cave.
+test "no part of the result comes under the pointer until a moment after the last move" {
+  tab = open_after(idling() + "B6xA6 I8-J8 D8-C8")
+  tab.set_reduced_motion(each(false, true))
+  click(tab, "J6")
+  wait(400ms)
+  for tile in ["F6", "G6", "E4", "H5"] { point(tab, tile) }
+  wait(3s)
+  tab.click("See the cave")
+  expect tab.count(css(".result")) == 0
+}
+
 test "equal herds draw, and can play again" {
   tab = open_after(idling() + "B6xA6 K6xL6 D8-C8 I8-J8")
   wait(3s)
