@@ -14,9 +14,8 @@
   text-align: center;
 }
 
-/* It waits for the last move to be acted out. */
 @media (prefers-reduced-motion: no-preference) {
-  .result { animation: appear 0.5s 1.3s backwards }
+  .result { animation: appear 0.5s }
 }
 
 @keyframes appear { from { opacity: 0; scale: 0.92 } }

@@ -2,10 +2,18 @@
 import ./session
 import ./story
 
-pub view Result(on.new_game) {
-  var is_dismissed = false
+// It lets the last move be acted out, and a double click finish, before there's anything to press.
+const pause = 1300ms
 
-  if not @is_dismissed {
+pub view Result(on.new_game) {
+  var is_shown = false
+
+  task appear {
+    await sleep(pause)
+    @is_shown = true
+  }
+
+  if @is_shown {
     <section class="result" role="alert">
       <h2>{story.verdict(session.game)}</h2>
       <p class="final">
@@ -14,7 +22,7 @@ pub view Result(on.new_game) {
       </p>
       <p>{story.summary(session.night)}</p>
       <div class="row">
-        <button on.click={@is_dismissed = true}>"See the cave"</button>
+        <button on.click={@is_shown = false}>"See the cave"</button>
         <button class="primary" on.click={on.new_game()}>"Play again"</button>
       </div>
     </section>
