@@ -1,5 +1,5 @@
 // What can be seen at once, in windows of different shapes.
-import test_tabs { BrowserTab, css }
+import test_tabs { BrowserTab, css, open_blank_tab }
 import ./player { open_after, point }
 
 with test_tabs
@@ -13,4 +13,40 @@ test "the cave fits a small laptop's window, with the scales beside it" {
   point(tab, "I4")
   (cave, scales) = (tab.bounding_box(css("canvas")), tab.bounding_box(css(".scales")))
   expect cave.height <= 600.0 and scales.y + scales.height <= 600.0
+}
+
+const widths = [320, 480, 568, 639, 640, 700, 819, 820, 1000, 1400]
+const heights = [320, 400, 600, 700, 850, 1100]
+
+test "the cave fits any window, and is never narrower than on a small phone" {
+  set_time_limit(120s)
+  tab = open_blank_tab()
+  if each(false, true) { tab.add_touch_screen() }
+  tab.set_frame_rate(1)
+  tab.visit("/")
+  for width in widths {
+    for height in heights {
+      tab.resize(width, height)
+      cave = tab.bounding_box(css("canvas"))
+      expect cave.height <= F64(height) and cave.width >= 300.0
+      expect not tab.overflows_horizontally(css("html"))
+    }
+  }
+}
+
+// A finger's aim outlasts a scroll, but a mouse has to stay on its tile.
+test "a mouse can point at any tile and have all of the scales in sight" {
+  set_time_limit(120s)
+  tab = open_busy()
+  for width in widths {
+    for height in heights.filter(height => height >= 700 or (width >= 640 and height >= 400)) {
+      tab.resize(width, height)
+      point(tab, "I4")
+      (cave, scales) = (tab.bounding_box(css("canvas")), tab.bounding_box(css(".scales")))
+      notes = tab.bounding_box(css(".notes"))
+      bottom = scales.y + scales.height
+      top = if scales.x >= cave.x + cave.width { scales.y } else { cave.y }
+      expect bottom - top <= F64(height) and bottom <= notes.y + notes.height
+    }
+  }
 }
