@@ -33,12 +33,17 @@ dialog { border-color: var(--edge); background: var(--panel) }
 
 .night h1 { margin: 0; font-size: 1.4rem; line-height: 1.15; text-align: center }
 
-.stage { position: relative }
+.stage { position: relative; justify-self: center; width: min(100%, (100dvh - 12px) * 1300 / 1080) }
+
+/* A mouse loses its aim if it scrolls, so the cave leaves room for the scales under it. */
+@media (hover: hover) {
+  .stage { max-width: max(308px, (100dvh - 400px) * 1300 / 1080) }
+}
 
 .notes { display: flex; flex-direction: column; gap: 10px; min-height: 0 }
 
 /* With room, the cave is as large as the window allows, and the rest goes beside it. */
-@media (min-width: 820px) and (orientation: landscape) {
+@media (min-width: 640px) and (orientation: landscape) {
   .night {
     --cave-width: min((100dvh - 32px) * 1300 / 1080, 100vw - 400px);
     --journal-height: none;
@@ -52,7 +57,25 @@ dialog { border-color: var(--edge); background: var(--panel) }
   }
 
   .night > * { grid-column: 2 }
-  .night > .stage { position: sticky; inset-block: 16px; grid-area: 1 / 1 / -1 / 2; align-self: center }
+  .night > .stage {
+    position: sticky;
+    inset-block: 16px;
+    grid-area: 1 / 1 / -1 / 2;
+    align-self: center;
+    max-width: none;
+  }
+
   .notes { overflow-y: auto; scrollbar-width: thin }
   .night h1 { font-size: 1.65rem }
+}
+
+/* With only just enough room, the side and the margins give up some of theirs. */
+@media (640px <= width < 820px) and (orientation: landscape) {
+  .night {
+    --cave-width: min((100dvh - 32px) * 1300 / 1080, 100vw - 338px);
+    grid-template-columns: var(--cave-width) 310px;
+    column-gap: 12px;
+    height: max(100dvh, 660px);
+    padding-inline: 8px;
+  }
 }
