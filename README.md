@@ -9,20 +9,40 @@ friend on the same screen, in three drawn caves or a made-up one.
 
 It's written in Stet, whose pages are experimental. It has only been tried in Chromium.
 
+## Open questions
+
+The spec doesn't settle these. Each says what the page does today.
+
+- **Should elephants be able to walk on the hillside?** They can't, so one in the cave's mouth can't
+  step outside to get clear. One that has backed out is stuck for as long as another elephant, of
+  either herd, stands on the tile in front of it.
+- **Should a click send an elephant that wasn't chosen?** If the chosen one can't get there, the
+  nearest that can goes instead. The scales name it first.
+- **Should the page say when a fall can no longer cost anything?** Roof that's marked in the last
+  round is painted like any other, and an elephant is "in danger" even on its herd's last move. A
+  player may spend that move on getting clear, when eating would have scored.
+- **Should a game be recoverable?** There's no redo, and a new game replaces the old one for good,
+  after a warning. A change to a map or a rule cuts saved games short without saying so.
+
 ## Playing
 
 Click a dot to walk there, or a marked block to dig it. Click or drag an elephant to choose who goes.
 Point at any block first, and the scales weigh its salt against the passage that it would close,
 while the map shows where its roof would go. A finger taps once to look and again to move. The arrow
-keys and Enter work too, and **Rules** lists the other keys.
+keys and Enter work too, and **Rules** lists the other keys. Only the arrows repeat when they're held.
 
 **Hint** aims at a good move, **Roof** shows what every tile rests on, and **Undo** takes back your
-last move. The game is kept in the browser, and every tab shows the same one.
+last move. The game is kept in the browser, and every tab shows the same one. If a tab has fallen
+behind another, whatever is done there next only brings it up to date.
+
+With a mouse, the cave and the scales can be in sight together if the window is 700 pixels tall, or
+640 by 400. In a smaller one, aim with the keys and then scroll.
 
 ## The rules
 
-- A turn walks one elephant up to four tiles, or digs a block that shares an edge with one. Elephants
-  can't pass through each other. A herd waits only if it has no move. A round is a turn for each herd.
+- A turn walks one elephant up to four tiles, or digs a block that shares an edge with one. Each step
+  crosses an edge onto the cave's floor, so never onto the hillside or through another elephant. A
+  herd waits only if it has no move. A round is a turn for each herd.
 - Gray salt feeds 1 and carries 5 roof tiles, white feeds 3 and carries 4, and rose feeds 6 and
   carries 3. A block's own tile counts. Bedrock carries anything, and can't be dug.
 - Each roof tile rests on the nearest rock in a straight line. A tie goes to the rock that's deeper in
@@ -75,7 +95,7 @@ short of the page: all that it paints and says is only tested. So is that a game
 - **A move feeds only the herd that makes it,** by the salt in the block that it digs, and the herd
   that's called the leader is the better fed.
 - **A saved game is replayed by the rules,** move by move, up to the first that isn't allowed.
-  Setting up its cave is only tested.
+  Setting up its cave, Undo, and that one tab doesn't overwrite another's moves are only tested.
 
 ## What's only tested
 
@@ -92,12 +112,16 @@ short of the page: all that it paints and says is only tested. So is that a game
 - Every cave starts stable, symmetrical and connected.
 - The opponent leaves a block that would shut its own herd in, and takes it if the pillar can bear
   it or if it would shut in the other herd. Each level outscores the one below in a few fixed games.
+  In the last round of 200 random games, the Matriarch does as well as a search of every move.
 - Page tests play by mouse, finger and keys, and read back the score, the warnings, the scales, the
-  journal and the canvas's pixels. They cover reloads, two tabs, a full or damaged store, undo while
-  the computer is thinking, and five window sizes.
+  journal and the canvas's pixels. They cover drags, held keys, reloads, two tabs, a tab that's
+  behind, a full or damaged store, undo while the computer is thinking, and sixty window shapes.
 
 Two things are checked at run time: that a cave can stand when a game starts in it, and the guards on
 indexes and sums.
+
+Browsers have no lock on their storage, so if two tabs save at almost the same instant, one save can
+still be lost.
 
 The tests check which sounds a turn asks for, but nobody has listened to them. The page hasn't been
 tried with a screen reader.
