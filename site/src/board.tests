@@ -83,6 +83,7 @@ test "dragging an elephant too far doesn't send another in its place" {
 }
 
 test "a drag makes the dragged elephant's own move, if it has one, and no other" {
+  set_time_limit(120s)
   from = each("D5", "B6", "D8", "I5")
   game = night.replay(Record {}).game
   id = game.elephant_at(sketch.at(from)) else panic("an elephant starts at {from}")

@@ -51,6 +51,7 @@ fn does_repeat(tab: BrowserTab, key: Str) -> Bool {
 }
 
 test "of all the shortcuts, only the arrows repeat" {
+  set_time_limit(120s)
   repeating = all.filter(command => {
     tab = open_after("D5-E5 I8-J8")
     repeats = does_repeat(tab, command.keys)

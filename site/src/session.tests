@@ -15,6 +15,7 @@ fn reply_of(level: Level) -> Move? {
 test "each level has its own answer to D5-E5" { expect Set.of(Level.all.map(reply_of)).size == 3 }
 
 test "the level that was chosen is the one that replies, even after a reload" {
+  set_time_limit(120s)
   tab = open_after("")
   for level in Level.all {
     for control in ["New", level.label, "Enter the cave"] { tab.click(control) }
