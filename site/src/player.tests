@@ -1,6 +1,6 @@
 // Helpers that use the page as a player does.
 import json
-import test_tabs { BrowserTab, TestColor, css, open_blank_tab }
+import test_tabs { BrowserTab, TestColor, css, open_blank_tab, wait }
 import ./rules/game { Move }
 import ./rules/grid
 import ./rules/night { Record, Setup }
@@ -81,6 +81,19 @@ pub type Tint = plain | amber | red
 pub fn tint(tab: BrowserTab, tile: Str) -> Tint {
   seen = color(tab, tile, dx: 30.0, dy: 40.0)
   if seen.r < 110 { :plain } else if seen.g > seen.r * 2 / 3 { :amber } else { :red }
+}
+
+// Those of the tiles that have a white "!" on a red disc over them.
+pub fn alarms(tab: BrowserTab, tiles: Str) -> Text {
+  wait(3s)
+  tiles.words()
+    .list()
+    .filter(tile => {
+      disc = color(tab, tile, dx: 8.0, dy: -46.0)
+      stroke = color(tab, tile, dy: -49.0)
+      disc.r > 200 and disc.g < 60 and stroke.g > 150
+    })
+    .join(" ")
 }
 
 // A pillar's lamps, as "g" for green, "a" for amber, "r" for red and "-" for unlit.

@@ -1,6 +1,6 @@
 // Reads the warnings back from the canvas, as a player sees them.
 import test_tabs { BrowserTab, css, wait }
-import ./player { click, color, open_after, point, text, tint }
+import ./player { alarms, click, color, open_after, point, text, tint }
 
 with test_tabs
 
@@ -17,19 +17,6 @@ fn marks(tab: BrowserTab) -> (Text, Text) {
     tiles.filter(tile => tint(tab, tile) == :amber).join(" "),
     tiles.filter(tile => tint(tab, tile) == :red).join(" "),
   )
-}
-
-// Those of the tiles that have a white "!" on a red disc over them.
-fn alarms(tab: BrowserTab, tiles: Str) -> Text {
-  wait(3s)
-  tiles.words()
-    .list()
-    .filter(tile => {
-      disc = color(tab, tile, dx: 8.0, dy: -46.0)
-      stroke = color(tab, tile, dy: -49.0)
-      disc.r > 200 and disc.g < 60 and stroke.g > 150
-    })
-    .join(" ")
 }
 
 test "amber and red roof are both shown, each on just its own tiles" {

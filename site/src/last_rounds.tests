@@ -1,0 +1,54 @@
+// What the page says and paints about danger as the night runs out.
+import test_tabs { BrowserTab, css, wait }
+import ./player { alarms, click, color, open_after, point, score, text }
+import ./rules/grid
+import ./rules/night { Setup }
+
+with test_tabs
+
+const ngwarisha_game = """
+  D5xE5 I5xH5 D5-E5 K7xK6 E5xF5 I5-H5 E5-F5 H5xG5 F5xF4 H5-G5 F5xF6 K7-K3 B7xB6 K3xL3 B7-B3 K3-J2
+  F5-F4 G5xG4 F4xF3 J2xJ1 B3xA3 J2-H2 B3-C2 H2xG2 C2xC1 H2xH3 C2-E1 H2-G2 E1xD1 G2xG3 E1-B2 G2xF2
+  B2xB1 J8-J5 B2xA2 J5-K2 C8xD8 K2xK1 B2-B4 K2xL2 B4xA4 K2-K4 D10-E8 K4xL4 B4xC4 K4xJ4 E8xF8
+  """
+
+fn first(count: Int, moves: Str) -> Text { moves.words().list()[..count].join(" ") }
+
+fn open_ngwarisha(moves: Int) -> BrowserTab {
+  open_after(first(moves, ngwarisha_game), setup: Setup { site: :ngwarisha, computer: none })
+}
+
+// Those of the tiles that have a red dot.
+fn red_dots(tab: BrowserTab, tiles: Str) -> Text {
+  wait(1s)
+  tiles.words()
+    .list()
+    .filter(tile => {
+      seen = color(tab, tile)
+      seen.r > 230 and seen.g < 60
+    })
+    .join(" ")
+}
+
+test "there's no alarm on a herd's last move, which is better spent on eating" {
+  tab = open_ngwarisha(46)
+  expect score(tab) == "57 | Round 24 of 24 | 57"
+  expect not text(tab, "#warning").contains("in danger")
+  expect alarms(tab, "B4 K4 E8") == ""
+  click(tab, "B4")
+  expect red_dots(tab, "A4 C4 B3 B5") == ""
+  point(tab, "C4")
+  expect text(tab, "#offer") == "Bibi can walk here."
+
+  click(tab, "F8")
+  expect score(tab) == "58 | Round 24 of 24 | 57"
+  point(tab, "C10")
+  expect text(tab, "#tile, #detail") == "Bibi | Backed out, and is resting."
+}
+
+test "the scales don't name an elephant for a fall that comes after its herd's last move" {
+  tab = open_ngwarisha(44)
+  point(tab, "C4")
+  expect text(tab, "#gain, #loss") == "+3 salt | 4 tiles closed"
+  expect not text(tab, ".costs li").contains("Bibi")
+}
