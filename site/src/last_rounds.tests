@@ -1,7 +1,6 @@
 // What the page says and paints about danger as the night runs out.
-import test_tabs { BrowserTab, css, wait }
-import ./player { alarms, click, color, open_after, point, score, text }
-import ./rules/grid
+import test_tabs { BrowserTab }
+import ./player { alarms, click, color, open_after, point, red_dots, score, text }
 import ./rules/night { Setup }
 
 with test_tabs
@@ -16,18 +15,6 @@ fn first(count: Int, moves: Str) -> Text { moves.words().list()[..count].join(" 
 
 fn open_ngwarisha(moves: Int) -> BrowserTab {
   open_after(first(moves, ngwarisha_game), setup: Setup { site: :ngwarisha, computer: none })
-}
-
-// Those of the tiles that have a red dot.
-fn red_dots(tab: BrowserTab, tiles: Str) -> Text {
-  wait(1s)
-  tiles.words()
-    .list()
-    .filter(tile => {
-      seen = color(tab, tile)
-      seen.r > 230 and seen.g < 60
-    })
-    .join(" ")
 }
 
 test "there's no alarm on a herd's last move, which is better spent on eating" {

@@ -21,10 +21,14 @@ pub fn record_of(moves: Str, setup: Setup) -> Record {
 
 // Opens the page after some moves, in Kitum for two people unless `setup` says otherwise.
 pub fn open_after(moves: Str, setup: Setup = Setup { computer: none }) -> BrowserTab {
+  open_saved(record_of(moves, setup))
+}
+
+pub fn open_saved(record: Record) -> BrowserTab {
   tab = open_blank_tab()
   tab.resize(1280, 800)
   tab.set_frame_rate(5)
-  tab.store(:local, "salt-cave", json.encode(record_of(moves, setup)))
+  tab.store(:local, "salt-cave", json.encode(record))
   tab.visit("/")
   tab
 }
@@ -92,6 +96,18 @@ pub fn alarms(tab: BrowserTab, tiles: Str) -> Text {
       disc = color(tab, tile, dx: 8.0, dy: -46.0)
       stroke = color(tab, tile, dy: -49.0)
       disc.r > 200 and disc.g < 60 and stroke.g > 150
+    })
+    .join(" ")
+}
+
+// Those of the tiles that have a red dot.
+pub fn red_dots(tab: BrowserTab, tiles: Str) -> Text {
+  wait(1s)
+  tiles.words()
+    .list()
+    .filter(tile => {
+      seen = color(tab, tile)
+      seen.r > 230 and seen.g < 60
     })
     .join(" ")
 }

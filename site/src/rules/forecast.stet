@@ -116,6 +116,11 @@ pub fn unsafe_floor(game: Game) -> List<Spot> {
 
 // The elephants that will have to back out unless they get clear.
 pub fn in_danger(game: Game) -> List<ElephantId> {
+  // No alarm is raised on a herd's last move, or after it.
+  claim every id in result {
+    game.turn < if id < 3 { 46 } else { 47 }
+  }
+
   floor = unsafe_floor(game)
   herds.everyone.filter(id => floor.has(game.elephants[id].spot))
 }

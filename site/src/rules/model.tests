@@ -5,9 +5,10 @@ import ./forecast { Forecast }
 import ./game { Game, Move }
 import ./grid { Spot }
 import ./ground { Ground }
+import ./herds { ElephantId }
 import ./maps { Site }
 
-type Model {
+pub type Model {
   ground: List<Ground>,
   // For each cracked tile, the turn on which it falls.
   due: Map<Int, Int> = Map(),
@@ -66,7 +67,7 @@ fn Model.moves(self) -> List<Move> {
   if moves.is_empty() { [Move.wait] } else { moves }
 }
 
-fn Model.play(edit self, move: Move) {
+pub fn Model.play(edit self, move: Move) {
   if move is :walk(id, tile) { @places[id] = tile }
   if move is :dig(_, tile) {
     @fed[@turn % 2] += @ground[tile].salt
@@ -97,12 +98,12 @@ fn Model.play(edit self, move: Move) {
 }
 
 // A model of a game that has just begun.
-fn model_of(game: Game) -> Model {
+pub fn model_of(game: Game) -> Model {
   Model { ground: game.cave.terrain, places: game.elephants.map(elephant => Int(elephant.spot)) }
 }
 
 // Digging whenever it's possible brings down far more roof than careful play does.
-fn reckless_move(game: Game, edit rng: Rng) -> Move {
+pub fn reckless_move(game: Game, edit rng: Rng) -> Move {
   moves = game.moves()
   digs = moves.filter(move => move is :dig(_, _))
   rng.choice(digs) else rng.choice(moves) else panic("there's always a move")
@@ -157,9 +158,21 @@ fn Model.larder(self) -> List<Int> {
   tiles.filter(tile => @ground[tile].salt > 0 and beside(tile).any(it => daylit.has(it)))
 }
 
-// The elephants that have backed out since `earlier`.
-fn Model.caught_since(self, earlier: Model) -> List<Int> {
-  tiles[..6].filter(id => @wakes[id] > earlier.wakes[id])
+// The elephants that would back out, and whose herd would then still get a turn, if everyone stood
+// still after `move`.
+pub fn Model.in_danger_after(self, move: Move) -> List<ElephantId> {
+  end = @left_alone_after(move)
+  turns_in_the_night = if end.ground.any(it => it.salt > 0) { 48 } else { end.turn }
+  herds.everyone.filter(id => {
+    backs_out_at = end.wakes[id] - 4
+    backs_out_at > @turn and any turn in backs_out_at..turns_in_the_night { turn % 2 == id / 3 }
+  })
+}
+
+// Those that are in danger with a dig, and aren't without it.
+pub fn Model.endangered_by(self, block: Spot) -> List<ElephantId> {
+  anyway = @in_danger_after(:wait)
+  @in_danger_after(:dig(0, block)).filter(id => not anyway.has(id))
 }
 
 fn ints(spots: [Spot]) -> List<Int> { spots.map(spot => Int(spot)) }
@@ -190,8 +203,7 @@ fn expect_blame(seen: Forecast, model: Model, spared: Model) {
   expect ints(seen.blocks_lost) == lost
   expect seen.salt_lost == lost.sum(tile => model.ground[tile].salt)
 
-  caught = dug.caught_since(model).filter(id => not spared.caught_since(model).has(id))
-  expect seen.caught.map(id => Int(id)) == caught
+  expect seen.caught == model.endangered_by(seen.block)
 }
 
 // The scales list each pillar that carries more at the end of the turn than it would have.
@@ -223,8 +235,8 @@ test "the scales and the alarms foretell what the model then does" {
     var model = model_of(game)
     while not game.is_over() {
       spared = model.left_alone_after(:wait)
-      doomed = spared.caught_since(model)
-      expect forecast.in_danger(game).map(id => Int(id)) == doomed
+      doomed = model.in_danger_after(:wait)
+      expect forecast.in_danger(game) == doomed
       for move in game.moves() {
         :dig(_, block) = move else continue
         seen = forecast.weigh(game, block) else panic("a block that can be dug can be weighed")
