@@ -57,8 +57,17 @@ With a mouse, the cave and the scales can be in sight together if the window is 
 - The night ends after 24 rounds, or when no salt is left. Equal herds draw. Roof that's still marked
   then never falls, so a mark made in the last round is painted, but harms nobody and gets no notice.
 
-A mark is amber with one crack, and then red with two. Between moves, an elephant that has to get
-clear has a "!" over it.
+A mark is amber with one crack, and then red with two.
+
+An elephant is **in danger** if, staying where it is and with nobody digging again, it would have to
+back out before its own herd's last move. So a fall that comes with Ochre's last move can endanger
+only Slate, and one that comes with Slate's endangers nobody. If a fall will crush the last salt, the
+night ends there, and the last moves come that much sooner. An elephant under a late fall still backs
+out, but has no time left to lose.
+
+The notice names each elephant that's in danger, and between moves it has a "!" over it. A walk that
+would leave one in danger has a red dot, and the scales say so. For a dig, they name those that it
+would put in danger and that aren't in danger without it.
 
 The scales assume that nobody digs again before the roof falls. They leave out what's already
 falling, and what the night will end too soon for. The loads that they list are those at the end of
@@ -91,7 +100,9 @@ short of the page: all that it paints and says is only tested. So is that a game
   level that was picked and plays that move, and that the opponent judges well, are only tested.
 - **The scales' new loads come true.** For a dig that can be made, each pillar that they list gets the
   load that they give it, and is overloaded exactly if they say so. While no roof is marked, they list
-  every pillar that the dig would overload. Their other figures, and who is in danger, are only tested.
+  every pillar that the dig would overload. Their other figures are only tested.
+- **No elephant is in danger once round 24 has come to its herd's move.** Who is in danger before
+  that, the red dots and the names on the scales are only tested.
 - **A move feeds only the herd that makes it,** by the salt in the block that it digs, and the herd
   that's called the leader is the better fed.
 - **A saved game is replayed by the rules,** move by move, up to the first that isn't allowed.
@@ -105,6 +116,9 @@ short of the page: all that it paints and says is only tested. So is that a game
   with and without it: the loads, the tiles buried and closed, the salt lost and who must get clear.
   So is who is in danger. Cases worked out by hand cover a second crack while roof is falling, the
   last round and the last salt.
+- As random games end, the names in the notice and on the scales, the offers of walks, the "!" and the
+  red dots are compared with who the model puts in danger. The words are also compared in caves
+  where the salt runs out early (site/src/danger.tests).
 - The warnings are read back from the canvas: amber and red together, their cracks, the marks while
   a move is acted out, the "!" and the rubble (site/src/warnings.tests).
 - Each level is picked on the page, in a position where all three answer differently, and gives its

@@ -12,6 +12,7 @@ import ./sound
 
 live moves = session.game.moves()
 live unsafe_floor = forecast.unsafe_floor(session.game)
+live in_danger = forecast.in_danger(session.game)
 live facings = herd_poses.facings(session.night.turns)
 
 live shown = Scene {
@@ -20,6 +21,7 @@ live shown = Scene {
   playback: session.playback,
   facings: @facings,
   unsafe_floor: @unsafe_floor,
+  in_danger: @in_danger,
   shows_roof: controls.shows_roof,
   leader: controls.leader,
   aim: controls.aim,

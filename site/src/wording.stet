@@ -45,6 +45,17 @@ table timing(is_red: Bool, is_amber: Bool) -> Str? {
 
 // What a dig would cost, a sentence to a line.
 pub fn costs(game: Game, outlook: Forecast) -> List<Text> {
+  var lines = damage(game, outlook)
+
+  // Danger depends on when the roof falls, so it's told even if nothing more would be buried.
+  if not outlook.caught.is_empty() {
+    lines.push("{elephants(outlook.caught)} would have to get clear.")
+  }
+
+  lines
+}
+
+fn damage(game: Game, outlook: Forecast) -> List<Text> {
   if outlook.buried.is_empty() {
     is_quiet = game.cave.is_calm() and outlook.cracks().is_empty()
     return [
@@ -55,10 +66,6 @@ pub fn costs(game: Game, outlook: Forecast) -> List<Text> {
   var lines: List<Text> = [closures(outlook)]
   if outlook.salt_lost > 0 {
     lines.push("{outlook.salt_lost} salt would be crushed or shut away.")
-  }
-
-  if not outlook.caught.is_empty() {
-    lines.push("{elephants(outlook.caught)} would have to get clear.")
   }
 
   lines

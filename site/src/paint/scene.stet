@@ -23,6 +23,7 @@ pub data Scene {
   playback: Playback?,
   facings: List<F64>,
   unsafe_floor: List<Spot>,
+  in_danger: List<ElephantId>,
   leader: ElephantId?,
   aim: Spot?,
   offer: Move?,
@@ -74,9 +75,7 @@ fn paint_position(pen: Pen, scene: Scene, seconds: F64) {
     pose = herd_poses.at_rest(game, id, scene.facings[id], seconds)
     elephant.paint(pen, id, pose)
     if pose.is_asleep { effects.paint_snore(pen, pose.at, seconds) }
-    if scene.unsafe_floor.has(game.elephants[id].spot) {
-      roof_marks.paint_alarm(pen, pose.at.plus(0.0, -46.0))
-    }
+    if scene.in_danger.has(id) { roof_marks.paint_alarm(pen, pose.at.plus(0.0, -46.0)) }
   }
 
   if scene.outlook is some(forecast) { outlook.paint_shifts(pen, forecast) }

@@ -1,9 +1,9 @@
 // Weighs a mouthful against what it would bring down.
 import ./cave { Cave }
-import ./game { Game, last_turn }
+import ./game { Game, last_turn, mover_after }
 import ./grid { Spot, all_spots, neighbors, spot_count }
 import ./ground { Terrain }
-import ./herds { ElephantId }
+import ./herds { ElephantId, Herd }
 import ./roof
 import ./routes { Steps }
 
@@ -27,7 +27,7 @@ pub data Forecast {
   // The blocks that would be crushed, or that no elephant could walk up to any more.
   blocks_lost: List<Spot>,
   salt_lost: Int,
-  // The elephants that would have to back out if they stayed where they are.
+  // The elephants that would be in danger, and aren't without the dig.
   caught: List<ElephantId>,
 }
 
@@ -55,6 +55,9 @@ pub fn weigh(game: Game, block: Spot) -> Forecast? {
     tile != block and spared[tile].is_pillar() and (fallen[tile] == :rubble or is_shut_away)
   })
 
+  // Only an elephant that some fall reaches can be in danger, and most digs have none.
+  reached = herds.everyone.filter(id => way_left[game.elephants[id].spot] is none)
+
   Forecast {
     block,
     salt: cave.terrain[block].salt,
@@ -65,7 +68,9 @@ pub fn weigh(game: Game, block: Spot) -> Forecast? {
     tiles_closed: closed.size,
     blocks_lost,
     salt_lost: blocks_lost.sum(tile => cave.terrain[tile].salt),
-    caught: herds.everyone.filter(id => { closed.has(game.elephants[id].spot) }),
+    caught: reached.filter(
+      id => is_endangered(game, id, dug) and not is_endangered(game, id, cave)
+    ),
   }
 }
 
@@ -107,22 +112,29 @@ pub fn will_amber_fall(game: Game) -> Bool {
   not game.is_over() and settled(game.cave, game.turn)[tile] == :rubble
 }
 
-// The open floor that the roof which is now cracked will bury or shut off.
+// The open floor where an elephant of the herd to move would be in danger.
 pub fn unsafe_floor(game: Game) -> List<Spot> {
   if game.is_over() or game.cave.is_calm() { return [] }
-  way_left = routes.steps_from_outside(settled(game.cave, game.turn))
+  way_left = routes.steps_from_outside(settled_by_last_move(game.cave, game.turn, game.mover()))
   all_spots.filter(tile => game.cave.terrain[tile] == :floor and way_left[tile] is none)
 }
 
-// The elephants that will have to back out unless they get clear.
+// The elephants that would have to back out before their own herd's last move, if they stayed where
+// they are and nobody dug again. Backing out any later costs nothing.
 pub fn in_danger(game: Game) -> List<ElephantId> {
   // No alarm is raised on a herd's last move, or after it.
   claim every id in result {
     game.turn < if id < 3 { 46 } else { 47 }
   }
 
-  floor = unsafe_floor(game)
-  herds.everyone.filter(id => floor.has(game.elephants[id].spot))
+  if game.cave.is_calm() { return [] }
+  herds.everyone.filter(id => is_endangered(game, id, game.cave))
+}
+
+// Whether an elephant would be in danger if the game had this cave.
+fn is_endangered(game: Game, id: ElephantId, cave: Cave) -> Bool {
+  ground = settled_by_last_move(cave, game.turn, herds.herd_of(id))
+  routes.steps_from_outside(ground)[game.elephants[id].spot] is none
 }
 
 fn at_end_of_turn(take cave: Cave) -> Cave {
@@ -138,6 +150,22 @@ fn settled(take cave: Cave, turn: Int) -> Terrain {
   }
 
   cave.terrain
+}
+
+// The ground when `herd` makes its last move, or as it is now if the herd has none after this turn.
+// That move comes early if a fall crushes the last salt.
+fn settled_by_last_move(take cave: Cave, turn: Int, herd: Herd) -> Terrain {
+  var ground = cave.terrain
+  for played in turn + 1..last_turn {
+    cave.end_turn()
+    if cave.salt_left() == 0 { break }
+    if mover_after(played) == herd {
+      ground = cave.terrain
+      if cave.is_calm() { break }
+    }
+  }
+
+  ground
 }
 
 fn is_exposed(way_in: Steps, block: Spot) -> Bool {

@@ -73,7 +73,12 @@ pub fn Game.new(terrain: Terrain, starts: [Spot]) -> Game? {
 pub fn Game.mover(self) -> Herd {
   claim (result == :ochre) == (@turn % 2 == 0)
 
-  if @turn % turns_per_round == 0 { :ochre } else { :slate }
+  mover_after(@turn)
+}
+
+// The herd that moves once this many turns have been played.
+pub fn mover_after(turns: Int) -> Herd {
+  if turns % turns_per_round == 0 { :ochre } else { :slate }
 }
 
 pub fn Game.round(self) -> Int { min(@turn / turns_per_round + 1, rounds) }
