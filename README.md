@@ -55,7 +55,7 @@ With a mouse, the cave and the scales can be in sight together if the window is 
 - An elephant that would be buried, or shut off from daylight, backs out to the hillside and misses
   its herd's next two turns.
 - The night ends after 24 rounds, or when no salt is left. Equal herds draw. Roof that's still marked
-  then never falls, so a mark made in the last round is painted, but harms nobody and gets no notice.
+  then never falls, so a mark made in the last round is painted, but harms nobody.
 
 A mark is amber with one crack, and then red with two.
 
@@ -68,6 +68,9 @@ out, but has no time left to lose.
 The notice names each elephant that's in danger, and between moves it has a "!" over it. A walk that
 would leave one in danger has a red dot, and the scales say so. For a dig, they name those that it
 would put in danger and that aren't in danger without it.
+
+In round 24, while any roof is marked, the notice ends with "No fall can cost Ochre anything now.",
+naming the herd whose move it is. If the marked roof will never fall, that's the whole notice.
 
 The scales assume that nobody digs again before the roof falls. They leave out what's already
 falling, and what the night will end too soon for. The loads that they list are those at the end of

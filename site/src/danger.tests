@@ -42,6 +42,11 @@ fn expect_true_words(position: Position) {
   (game, model) = (position.game, position.model)
   notice = wording.warning(Night { setup: Setup {}, turns: [], game }) else ""
   expect named_in(notice) == model.in_danger_after(:wait)
+  herd = if game.turn % 2 == 0 { "Ochre" } else { "Slate" }
+  is_reassured = game.turn >= 46 and not game.cave.is_calm()
+  expect notice.ends_with("No fall can cost {herd} anything now.") == is_reassured
+  expect notice.contains("falls") == (model.left_alone_after(:wait).ground != model.ground)
+
   for move in game.moves() {
     if move is :dig(_, block) and forecast.weigh(game, block) is some(outlook) {
       expect named_in(wording.costs(game, outlook).join(" ")) == model.endangered_by(block)

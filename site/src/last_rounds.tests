@@ -1,6 +1,6 @@
 // What the page says and paints about danger as the night runs out.
-import test_tabs { BrowserTab, css }
-import ./player { alarms, click, color, open_after, point, red_dots, score, text }
+import test_tabs { BrowserTab, css, wait }
+import ./player { alarms, click, color, open_after, point, red_dots, score, text, tint }
 import ./rules/night { Setup }
 
 with test_tabs
@@ -37,7 +37,9 @@ test "in round 22 a fall still comes in time to cost a move" {
 test "there's no alarm on a herd's last move, which is better spent on eating" {
   tab = open_ngwarisha(46)
   expect score(tab) == "57 | Round 24 of 24 | 57"
-  expect not text(tab, "#warning").contains("in danger")
+  expect text(tab, "#warning")
+    == "The red roof falls after this move, and the amber after the next. "
+      + "No fall can cost Ochre anything now."
   expect alarms(tab, "B4 K4 E8") == ""
   click(tab, "B4")
   expect red_dots(tab, "A4 C4 B3 B5") == ""
@@ -46,6 +48,8 @@ test "there's no alarm on a herd's last move, which is better spent on eating" {
 
   click(tab, "F8")
   expect score(tab) == "58 | Round 24 of 24 | 57"
+  expect text(tab, "#warning")
+    == "The red roof falls after this move. No fall can cost Slate anything now."
   point(tab, "C10")
   expect text(tab, "#tile, #detail") == "Bibi | Backed out, and is resting."
 }
@@ -79,4 +83,19 @@ test "a fall that comes with Ochre's last move does endanger Slate" {
   expect red_dots(tab, "F7") == "F7"
   point(tab, "F7")
   expect text(tab, "#offer") == "Tembo can walk here, but would be in danger."
+}
+
+test "on Ochre's last move, the notice names Slate's elephants and then reassures Ochre" {
+  tab = open_kitum(46)
+  expect text(tab, "#warning")
+    == "The red roof falls after this move. Tembo and Zuri are in danger. "
+      + "No fall can cost Ochre anything now."
+  expect alarms(tab, "E7 F6 G6") == "F6 G6"
+}
+
+test "roof that will never fall is painted, and the notice says only that it costs nothing" {
+  tab = open_kitum(47)
+  wait(1s)
+  expect tint(tab, "C6") == :amber
+  expect text(tab, "#warning") == "No fall can cost Slate anything now."
 }

@@ -51,12 +51,13 @@ test "the Roof button draws an arrow from a tile to the rock that it rests on" {
   expect color(tab, "G2", dx: 25.0).g > 150 and color(tab, "G2", dx: -25.0).g < 100
 }
 
-test "a late crack is warned of only if it has time to fall" {
+test "a late crack is said to fall only if it has time to" {
   idling = "D8-C8 I8-J8 C8-D8 J8-I8 ".repeat(11)
   tab = open_after(idling + "D8-C8 I5xI4")
-  expect text(tab, "#warning") == "The amber roof falls once both herds have moved."
+  expect text(tab, "#warning")
+    == "The amber roof falls once both herds have moved. No fall can cost Ochre anything now."
   tab.click("Undo")
   for tile in ["L6", "D4"] { click(tab, tile) }
   expect text(tab, "[role=log] li").starts_with("Asha eats 1 salt at D4. C4 cracks!")
-  expect text(tab, "#warning") == ""
+  expect text(tab, "#warning") == "No fall can cost Slate anything now."
 }

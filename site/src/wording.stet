@@ -1,6 +1,6 @@
 // The sentences that say how a game stands.
 import ./rules/forecast { Forecast }
-import ./rules/game { Game, Move }
+import ./rules/game { Game, Move, rounds }
 import ./rules/grid { Spot }
 import ./rules/herds { ElephantId }
 import ./rules/night { Night }
@@ -25,15 +25,25 @@ pub fn prompt(night: Night) -> Text {
   "{whose} turn. Walk to a dot, or dig a marked block."
 }
 
-// It's none unless some roof is going to fall before the night ends.
+// The notice. It's none unless some roof is marked.
 pub fn warning(night: Night) -> Text? {
   game = night.game
-  if game.is_over() { return none }
+  if game.is_over() or game.cave.is_calm() { return none }
+  var sentences = List<Text>()
   is_red = game.cave.warnings.has(:sagging)
-  falls = try timing(is_red, forecast.will_amber_fall(game))
+  if timing(is_red, forecast.will_amber_fall(game)) is some(falls) { sentences.push(falls) }
+
   in_danger = forecast.in_danger(game)
-  if in_danger.is_empty() { return falls }
-  "{falls} {elephants(in_danger)} {if in_danger.size == 1 { "is" } else { "are" }} in danger."
+  if not in_danger.is_empty() {
+    verb = if in_danger.size == 1 { "is" } else { "are" }
+    sentences.push("{elephants(in_danger)} {verb} in danger.")
+  }
+
+  if game.round() == rounds {
+    sentences.push("No fall can cost {game.mover().label} anything now.")
+  }
+
+  sentences.join(" ")
 }
 
 table timing(is_red: Bool, is_amber: Bool) -> Str? {

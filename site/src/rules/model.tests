@@ -9,7 +9,7 @@ import ./herds { ElephantId }
 import ./maps { Site }
 
 pub type Model {
-  ground: List<Ground>,
+  pub readonly ground: List<Ground>,
   // For each cracked tile, the turn on which it falls.
   due: Map<Int, Int> = Map(),
   places: List<Int>,
@@ -142,7 +142,7 @@ test "whole games agree with the model, move for move" {
 }
 
 // How things end if both herds stand still after `move`, until the roof is quiet or the night ends.
-fn Model.left_alone_after(self, move: Move) -> Model {
+pub fn Model.left_alone_after(self, move: Move) -> Model {
   var model = self
   model.play(move)
   while not model.due.is_empty() and model.turn < 48 and model.ground.any(it => it.salt > 0) {
