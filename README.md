@@ -69,8 +69,10 @@ The notice names each elephant that's in danger, and between moves it has a "!" 
 would leave one in danger has a red dot, and the scales say so. For a dig, they name those that it
 would put in danger and that aren't in danger without it.
 
-In round 24, while any roof is marked, the notice ends with "No fall can cost Ochre anything now.",
-naming the herd whose move it is. If the marked roof will never fall, that's the whole notice.
+In round 23, if a dig would bring rubble down, the scales end with "It would fall too late to cost
+Ochre anything." In round 24, while any roof is marked, the notice ends with "No fall can cost Ochre
+anything now." If the marked roof will never fall, that's the whole notice. Both name the herd whose
+move it is.
 
 The scales assume that nobody digs again before the roof falls. They leave out what's already
 falling, and what the night will end too soon for. The loads that they list are those at the end of

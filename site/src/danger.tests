@@ -49,7 +49,13 @@ fn expect_true_words(position: Position) {
 
   for move in game.moves() {
     if move is :dig(_, block) and forecast.weigh(game, block) is some(outlook) {
-      expect named_in(wording.costs(game, outlook).join(" ")) == model.endangered_by(block)
+      costs = wording.costs(game, outlook).join(" ")
+      expect named_in(costs) == model.endangered_by(block)
+      is_too_late = game.turn is 44 | 45 and costs.contains("Rubble would")
+      expect costs.ends_with("It would fall too late to cost {herd} anything.") == is_too_late
+      if is_too_late {
+        expect named_in(costs).all(id => herds.herd_of(id) != game.mover())
+      }
     }
 
     if move is :walk(id, _) and not game.cave.is_calm() {

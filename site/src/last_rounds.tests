@@ -58,7 +58,11 @@ test "the scales don't name an elephant for a fall that comes after its herd's l
   tab = open_ngwarisha(44)
   point(tab, "C4")
   expect text(tab, "#gain, #loss") == "+3 salt | 4 tiles closed"
-  expect not text(tab, ".costs li").contains("Bibi")
+  expect tab.texts(css(".costs li")) == [
+    "Rubble would bury 4 tiles of passage.",
+    "1 salt would be crushed or shut away.",
+    "It would fall too late to cost Ochre anything.",
+  ]
 }
 
 test "a fall that comes with a herd's own last move doesn't endanger it" {
@@ -68,12 +72,14 @@ test "a fall that comes with a herd's own last move doesn't endanger it" {
   point(tab, "J4")
   expect text(tab, "#gain, #loss") == "+3 salt | 26 tiles closed"
   expect not text(tab, ".costs li").contains("Zuri")
+  expect tab.texts(css(".costs li")).last() == "It would fall too late to cost Slate anything."
 }
 
 test "a fall that comes with Ochre's last move does endanger Slate" {
   tab = open_kitum(44)
   point(tab, "F7")
-  expect tab.texts(css(".costs li")).has("Tembo and Zuri would have to get clear.")
+  expect tab.texts(css(".costs li"))[2..]
+    == ["Tembo and Zuri would have to get clear.", "It would fall too late to cost Ochre anything."]
 
   click(tab, "F7")
   expect text(tab, "#warning")

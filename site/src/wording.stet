@@ -62,6 +62,11 @@ pub fn costs(game: Game, outlook: Forecast) -> List<Text> {
     lines.push("{elephants(outlook.caught)} would have to get clear.")
   }
 
+  // What a dig cracks now falls with this herd's next move, which is its last.
+  if game.round() == rounds - 1 and not outlook.buried.is_empty() {
+    lines.push("It would fall too late to cost {game.mover().label} anything.")
+  }
+
   lines
 }
 
