@@ -9,24 +9,12 @@ friend on the same screen, in three drawn caves or a made-up one.
 
 It's written in Stet, whose pages are experimental. It has only been tried in Chromium.
 
-## Open questions
-
-The spec doesn't settle these. Each says what the page does today.
-
-- **Should elephants be able to walk on the hillside?** They can't, so one in the cave's mouth can't
-  step outside to get clear. One that has backed out is stuck for as long as another elephant, of
-  either herd, stands on the tile in front of it.
-- **Should a click send an elephant that wasn't chosen?** If the chosen one can't get there, the
-  nearest that can goes instead. The scales name it first.
-- **Should the page say when a fall can no longer cost anything?** Roof that's marked in the last
-  round is painted like any other, and an elephant is "in danger" even on its herd's last move. A
-  player may spend that move on getting clear, when eating would have scored.
-- **Should a game be recoverable?** There's no redo, and a new game replaces the old one for good,
-  after a warning. A change to a map or a rule cuts saved games short without saying so.
-
 ## Playing
 
 Click a dot to walk there, or a marked block to dig it. Click or drag an elephant to choose who goes.
+A click out of the chosen elephant's reach sends the nearest one that can go, and the scales name it
+first.
+
 Point at any block first, and the scales weigh its salt against the passage that it would close,
 while the map shows where its roof would go. A finger taps once to look and again to move. The arrow
 keys and Enter work too, and **Rules** lists the other keys. Only the arrows repeat when they're held.
@@ -34,6 +22,8 @@ keys and Enter work too, and **Rules** lists the other keys. Only the arrows rep
 **Hint** aims at a good move, **Roof** shows what every tile rests on, and **Undo** takes back your
 last move. The game is kept in the browser, and every tab shows the same one. If a tab has fallen
 behind another, whatever is done there next only brings it up to date.
+
+There's no redo, and a new game replaces the old one for good, after a warning.
 
 With a mouse, the cave and the scales can be in sight together if the window is 700 pixels tall, or
 640 by 400. In a smaller one, aim with the keys and then scroll.
@@ -43,6 +33,9 @@ With a mouse, the cave and the scales can be in sight together if the window is 
 - A turn walks one elephant up to four tiles, or digs a block that shares an edge with one. Each step
   crosses an edge onto the cave's floor, so never onto the hillside or through another elephant. A
   herd waits only if it has no move. A round is a turn for each herd.
+- Elephants don't walk on the hillside, so one in the cave's mouth can't step outside to get clear.
+  One that has backed out is stuck for as long as another elephant, of either herd, stands on the
+  tile in front of it.
 - Gray salt feeds 1 and carries 5 roof tiles, white feeds 3 and carries 4, and rose feeds 6 and
   carries 3. A block's own tile counts. Bedrock carries anything, and can't be dug.
 - Each roof tile rests on the nearest rock in a straight line. A tie goes to the rock that's deeper in
@@ -155,8 +148,8 @@ tried with a screen reader.
 | The rest | The views, their words and the sound. |
 
 A saved game is just its cave and its moves, so changing a map or a rule changes the games that people
-have saved. A replay stops at the first move that's no longer allowed. night.tests keeps one saved
-game, so that a change to the made-up caves is noticed.
+have saved. A replay stops, without saying so, at the first move that's no longer allowed. night.tests
+keeps one saved game, so that a change to the made-up caves is noticed.
 
 It uses Stet's look, icons, dialogs and shortcuts. These parts might have fitted, and were left:
 
