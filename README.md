@@ -26,7 +26,8 @@ behind another, whatever is done there next only brings it up to date.
 There's no redo, and a new game replaces the old one for good, after a warning.
 
 With a mouse, the cave and the scales can be in sight together if the window is 700 pixels tall, or
-640 by 400. In a smaller one, aim with the keys and then scroll.
+640 by 400. The longest notices and forecasts need about 60 pixels more than the page then has for
+them. If the scales are cut off, aim with the keys and then scroll.
 
 ## The rules
 
@@ -99,8 +100,8 @@ short of the page: all that it paints and says is only tested. So is that a game
 - **The scales' new loads come true.** For a dig that can be made, each pillar that they list gets the
   load that they give it, and is overloaded exactly if they say so. While no roof is marked, they list
   every pillar that the dig would overload. Their other figures are only tested.
-- **No elephant is in danger once round 24 has come to its herd's move.** Who is in danger before
-  that, the red dots and the names on the scales are only tested.
+- **No elephant is counted as in danger on its herd's move in round 24, or after it.** That the right
+  ones are counted before then is only tested, and so are the red dots and the names on the scales.
 - **A move feeds only the herd that makes it,** by the salt in the block that it digs, and the herd
   that's called the leader is the better fed.
 - **A saved game is replayed by the rules,** move by move, up to the first that isn't allowed.
@@ -116,7 +117,8 @@ short of the page: all that it paints and says is only tested. So is that a game
   last round and the last salt.
 - As random games end, the names in the notice and on the scales, the offers of walks, the "!" and the
   red dots are compared with who the model puts in danger. The words are also compared in caves
-  where the salt runs out early (site/src/danger.tests).
+  where the salt runs out early (site/src/danger.tests). The last rounds of two set games are read
+  back from the page (site/src/last_rounds.tests).
 - The warnings are read back from the canvas: amber and red together, their cracks, the marks while
   a move is acted out, the "!" and the rubble (site/src/warnings.tests).
 - Each level is picked on the page, in a position where all three answer differently, and gives its
