@@ -2,7 +2,7 @@
 
 Two elephant herds scrape salt from a cavern, eating the very pillars that hold up its roof. The
 better-fed herd after 24 rounds wins. Play against the computer at one of three levels, or against a
-friend on the same screen, in three drawn caves or a made-up one.
+friend on the same screen, in three drawn caves or a made-up one. Seven short lessons teach the game.
 
     stet run --watch    # serves it at http://127.0.0.1:8080
     stet release        # writes the site to site/dist
@@ -23,7 +23,8 @@ keys and Enter work too, and **Rules** lists the other keys. Only the arrows rep
 last move. The game is kept in the browser, and every tab shows the same one. If a tab has fallen
 behind another, whatever is done there next only brings it up to date.
 
-There's no redo, and a new game replaces the old one for good, after a warning.
+There's no redo, and a new game replaces the old one for good, after a warning. Against the computer,
+the result also says "You win.", "You lose." or "It's a draw."
 
 With a mouse, the cave and the scales can be in sight together if the window is 700 pixels tall, or
 640 by 400. The longest notices and forecasts need about 60 pixels more than the page then has for
@@ -66,11 +67,50 @@ would put in danger and that aren't in danger without it.
 In round 23, if a dig would bring rubble down, the scales end with "It would fall too late to cost
 Ochre anything." In round 24, while any roof is marked, the notice ends with "No fall can cost Ochre
 anything now." If the marked roof will never fall, that's the whole notice. Both name the herd whose
-move it is.
+move it is. A notice that ends that way is in calm colors, even if it names the other herd's elephants.
 
 The scales assume that nobody digs again before the roof falls. They leave out what's already
 falling, and what the night will end too soon for. The loads that they list are those at the end of
 the turn, once any red roof is down.
+
+## Lessons
+
+**Lessons**, or the L key, lists them, with a tick on each that has been passed. Choosing one starts it
+afresh. While the game has no moves and no lesson has been passed, "Start with a lesson" opens the first.
+
+| | Title | Rounds | Goal |
+|-|-|-|-|
+| 1 | Worth the walk | 3 | Eat 12 salt |
+| 2 | What holds the roof | 4 | Eat 18 salt |
+| 3 | A round's warning | 4 | Eat 15 salt |
+| 4 | The way out | 4 | Eat 13 salt |
+| 5 | Rubble | 4 | Eat 12 salt |
+| 6 | Almost dawn | 4 | Eat 13 salt |
+| 7 | Bring it down | 4 | Finish better fed than Slate |
+
+- A lesson is a short night under the usual rules, and all that holds for rounds 23 and 24 holds for its
+  last two. The page shows its title, its goal and its idea. On a phone, the goal is in sight with the cave.
+- The player leads Asha. Elephants that aren't on the map sleep on the hillside throughout.
+- Tembo never walks or clears rubble. He eats the richest salt beside him for which the scales wouldn't
+  say that he must get clear, and otherwise waits, even though he could move. A tie goes to the deeper
+  block, and then to the left one.
+- The goal is judged when the night ends, after Slate's last turn. More salt than it asks for passes too.
+  "Lesson passed" offers the next lesson, if there is one. "Not this time" names the last round at whose
+  start the goal could still be met, and offers to go back to that start.
+- **Hint** works on Asha's turn, within a second. It aims at a move after which the goal can still be met.
+  If there's none, it aims at nothing, and names that round and offers to go back, until the position
+  changes. Nothing else reveals early that a lesson is lost.
+- The game is set aside during a lesson, and nobody moves in it. "Back to my game" closes the lesson. So
+  does a new game, with the usual warning if the game set aside is under way.
+- The open lesson, its moves and the ticks survive a reload, and tabs share them as they share the game.
+
+These must always hold:
+
+- While a lesson's goal can still be met, following Hint meets it, and the page never says that it has
+  slipped away.
+- No lesson changes the game set aside. A tick is earned only by meeting the goal, and no Undo, retry, new
+  game or stale tab removes it.
+- The roof, the full round of warning and the elephants' safety are the same in a lesson as in a game.
 
 ## What's proved
 
