@@ -24,6 +24,8 @@ h2 { margin: 0; font: 700 1.5rem / 1.2 var(--font-heading) }
 
 p { margin: 0; color: var(--dim) }
 
+#outcome { color: inherit; font-size: 1.15rem; font-weight: 600 }
+
 b { margin: 0 6px; font: 700 2.8rem / 1 var(--font-heading); font-variant-numeric: lining-nums }
 .ochre { color: var(--ochre) }
 .slate { color: var(--slate) }

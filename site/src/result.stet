@@ -16,6 +16,9 @@ pub view Result(on.new_game) {
   if @is_shown {
     <section class="result" role="alert">
       <h2>{story.verdict(session.game)}</h2>
+      if session.night.setup.computer is not none {
+        <p id="outcome">{story.outcome(session.game.leader())}</p>
+      }
       <p class="final">
         <b class="ochre">"{session.game.fed(:ochre)}"</b>" to "
         <b class="slate">"{session.game.fed(:slate)}"</b>

@@ -64,3 +64,15 @@ test "undo takes back the computer's reply too, or stops it from coming" {
     expect score(tab) == "0 | Round 1 of 24 | 0" and tab.count(css("[role=log] li")) == 0
   }
 }
+
+test "against the computer, the result also says how it went for you" {
+  (ending, said) = each(
+    ("B6xC6 K6xL6", "The Ochre herd is better fed | You win."),
+    ("B6xA6 K6xJ6", "The Slate herd is better fed | You lose."),
+    ("B6xA6 K6xL6", "The herds are equally well fed | It's a draw."),
+  )
+
+  tab = open_after("{idling()} {ending} D8-C8 I8-J8", setup: Setup {})
+  wait(2s)
+  expect text(tab, ".result h2, #outcome") == said
+}

@@ -74,6 +74,13 @@ pub fn verdict(game: Game) -> Text {
   "The {winner.label} herd is better fed"
 }
 
+// How the game went for the person who led Ochre against the computer.
+pub table outcome(winner: Herd?) -> Str {
+  some(:ochre) => "You win."
+  some(:slate) => "You lose."
+  none => "It's a draw."
+}
+
 pub fn summary(night: Night) -> Text {
   falls = night.turns.count(turn => not turn.fallen().is_empty())
   roof = if falls == 0 {
