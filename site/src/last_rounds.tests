@@ -1,6 +1,6 @@
 // What the page says and paints about danger as the night runs out.
 import test_tabs { BrowserTab, css, wait }
-import ./player { alarms, click, color, open_after, point, red_dots, score, text, tint }
+import ./player { alarms, click, color, open_after, point, red_dots, score, text, tint, tone }
 import ./rules/night { Setup }
 
 with test_tabs
@@ -31,6 +31,7 @@ test "in round 22 a fall still comes in time to cost a move" {
   expect text(tab, ".costs li").ends_with("Bibi would have to get clear.")
   for tile in ["C4", "L4"] { click(tab, tile) }
   expect text(tab, "#warning") == "The red roof falls after this move. Bibi is in danger."
+  expect tone(tab) == "urgent"
   expect alarms(tab, "B4 K4") == "B4"
 }
 
@@ -104,4 +105,13 @@ test "roof that will never fall is painted, and the notice says only that it cos
   wait(1s)
   expect tint(tab, "C6") == :amber
   expect text(tab, "#warning") == "No fall can cost Slate anything now."
+}
+
+test "the notice is in alarm colors until it says that no fall can cost anything" {
+  (moves, expected) = each((45, "wary"), (46, "calm"), (47, "calm"))
+  expect tone(open_ngwarisha(moves)) == expected
+}
+
+test "it's calm when it names the other herd's elephants, and under amber roof" {
+  expect tone(open_kitum(each(46, 47))) == "calm"
 }

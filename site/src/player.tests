@@ -68,6 +68,9 @@ pub fn text(tab: BrowserTab, selector: Str) -> Text { tab.texts(css(selector)).j
 
 pub fn score(tab: BrowserTab) -> Text { text(tab, "#fed-ochre, #fed-slate, #round") }
 
+// The class that gives the notice its colors.
+pub fn tone(tab: BrowserTab) -> Text? { tab.attribute(css("#warning"), "class") }
+
 pub fn last_move(tab: BrowserTab) -> Move? {
   record = try json.try_decode<Record>(try tab.stored(:local, "salt-cave"))
   record.moves.last()

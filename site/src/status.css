@@ -6,8 +6,9 @@ p { margin: 0 }
   padding: 6px 10px;
   border-radius: 10px;
   background: color-mix(in srgb, currentColor 14%, transparent);
-  color: var(--amber);
   font-weight: 600;
 }
 
+#warning.calm { color: var(--dim) }
+#warning.wary { color: var(--amber) }
 #warning.urgent { color: var(--alarm) }

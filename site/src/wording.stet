@@ -39,12 +39,15 @@ pub fn warning(night: Night) -> Text? {
     sentences.push("{elephants(in_danger)} {verb} in danger.")
   }
 
-  if game.round() == rounds {
+  if is_past_harm(game) {
     sentences.push("No fall can cost {game.mover().label} anything now.")
   }
 
   sentences.join(" ")
 }
+
+// Whether the notice says that no fall can cost the herd to move anything.
+pub fn is_past_harm(game: Game) -> Bool { game.round() == rounds }
 
 table timing(is_red: Bool, is_amber: Bool) -> Str? {
   true  | true  => "The red roof falls after this move, and the amber after the next."
