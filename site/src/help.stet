@@ -2,7 +2,7 @@
 import widgets/dialog
 import widgets/shortcuts
 import ./commands
-import ./rules/game { rounds, rounds_of_rest, stride }
+import ./rules/game { rounds_in_a_game, rounds_of_rest, stride }
 import ./rules/ground { Ground }
 
 fn facts(ground: Ground) -> Text {
@@ -14,7 +14,7 @@ pub view Help(on.close) {
     <h2 tabindex="-1" autofocus>"How to play"</h2>
     <p>
       "On Mount Elgon, elephants walk deep into caves at night to scrape salt from the walls. Two "
-      "herds share this one, and the better fed after {rounds} rounds wins."
+      "herds share this one, and the better fed after {rounds_in_a_game} rounds wins."
     </p>
     <h3>"A turn"</h3>
     <p>

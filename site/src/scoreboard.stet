@@ -1,5 +1,4 @@
 // How well fed each herd is, and how much of the night is left.
-import ./rules/game { last_turn, rounds }
 import ./rules/herds { Herd }
 import ./session
 
@@ -8,9 +7,9 @@ pub view Scoreboard() {
     <Tally herd={:ochre}/>
     <div class="clock">
       <div class="sky" aria-hidden="true">
-        <i style.rotate="{session.game.turn * 140 / last_turn - 70}deg"></i>
+        <i style.rotate="{session.game.turn * 140 / session.game.last_turn() - 70}deg"></i>
       </div>
-      <span id="round">"Round {session.game.round()} of {rounds}"</span>
+      <span id="round">"Round {session.game.round()} of {session.game.rounds()}"</span>
     </div>
     <Tally herd={:slate}/>
   </section>

@@ -78,7 +78,7 @@ pub fn verdict(game: Game) -> Text {
 pub table outcome(winner: Herd?) -> Str {
   some(:ochre) => "You win."
   some(:slate) => "You lose."
-  none => "It's a draw."
+  none         => "It's a draw."
 }
 
 pub fn summary(night: Night) -> Text {

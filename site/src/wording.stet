@@ -1,6 +1,6 @@
 // The sentences that say how a game stands.
 import ./rules/forecast { Forecast }
-import ./rules/game { Game, Move, rounds }
+import ./rules/game { Game, Move }
 import ./rules/grid { Spot }
 import ./rules/herds { ElephantId }
 import ./rules/night { Night }
@@ -47,7 +47,7 @@ pub fn warning(night: Night) -> Text? {
 }
 
 // Whether the notice says that no fall can cost the herd to move anything.
-pub fn is_past_harm(game: Game) -> Bool { game.round() == rounds }
+pub fn is_past_harm(game: Game) -> Bool { game.round() == game.rounds() }
 
 table timing(is_red: Bool, is_amber: Bool) -> Str? {
   true  | true  => "The red roof falls after this move, and the amber after the next."
@@ -66,7 +66,7 @@ pub fn costs(game: Game, outlook: Forecast) -> List<Text> {
   }
 
   // What a dig cracks now falls with this herd's next move, which is its last.
-  if game.round() == rounds - 1 and not outlook.buried.is_empty() {
+  if game.round() == game.rounds() - 1 and not outlook.buried.is_empty() {
     lines.push("It would fall too late to cost {game.mover().label} anything.")
   }
 
@@ -108,6 +108,7 @@ pub fn tile_detail(game: Game, spot: Spot) -> Text {
   cave = game.cave
   ground = cave.terrain[spot]
   if game.elephant_at(spot) is some(id) and game.is_resting(id) {
+    if game.elephants[id].is_sleeper { return "Sleeps through this lesson." }
     return "Backed out, and is resting."
   }
 

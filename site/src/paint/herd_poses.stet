@@ -31,7 +31,7 @@ pub fn at_rest(game: Game, id: ElephantId, facing: F64, seconds: F64) -> Pose {
     facing,
     curl: 0.08 + 0.12 * (beat * 1.1).sin(),
     flap: (beat * 1.7).sin(),
-    is_asleep: game.is_resting(id) and not game.is_over(),
+    is_asleep: game.elephants[id].is_sleeper or (game.is_resting(id) and not game.is_over()),
   }
 }
 

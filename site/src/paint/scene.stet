@@ -1,7 +1,7 @@
 // Paints one frame, layer by layer.
 import ../rules/cave { Cave }
 import ../rules/forecast { Forecast }
-import ../rules/game { Game, Move, last_turn }
+import ../rules/game { Game, Move }
 import ../rules/grid { Spot }
 import ../rules/ground { Terrain }
 import ../rules/herds { ElephantId }
@@ -35,7 +35,7 @@ pub data Scene {
 pub const long_ago = 1000.0
 
 pub fn paint(edit easel: Easel, scene: Scene, seconds: F64, since_move: F64) {
-  dawn = F64(scene.game.turn) / F64(last_turn)
+  dawn = F64(scene.game.turn) / F64(scene.game.last_turn())
   tremor = scene.playback.map(playback => effects.tremor(playback, since_move)) else 0.0
   if scene.playback is some(playback) and since_move < playback.ends() {
     easel.begin(playback.terrain_at(since_move), dawn, tremor)

@@ -1,6 +1,6 @@
 // Weighs a mouthful against what it would bring down.
 import ./cave { Cave }
-import ./game { Game, last_turn, mover_after }
+import ./game { Game, mover_after }
 import ./grid { Spot, all_spots, neighbors, spot_count }
 import ./ground { Terrain }
 import ./herds { ElephantId, Herd }
@@ -42,7 +42,7 @@ pub fn weigh(game: Game, block: Spot) -> Forecast? {
 
   // Red roof falls before any pillar is judged, so loads are compared once the turn has ended.
   (left, taken) = (at_end_of_turn(cave), at_end_of_turn(dug))
-  (spared, fallen) = (settled(cave, game.turn), settled(dug, game.turn))
+  (spared, fallen) = (settled(cave, game), settled(dug, game))
   (way_in, way_left) = (routes.steps_from_outside(spared), routes.steps_from_outside(fallen))
   closed = all_spots.filter(tile => way_in[tile] is not none and way_left[tile] is none)
   buried = all_spots.filter(tile => {
@@ -109,13 +109,13 @@ pub fn Forecast.cracks(self) -> List<Spot> {
 // Whether the roof that's now amber comes down before the night ends.
 pub fn will_amber_fall(game: Game) -> Bool {
   tile = game.cave.warnings.find(:cracked) else return false
-  not game.is_over() and settled(game.cave, game.turn)[tile] == :rubble
+  not game.is_over() and settled(game.cave, game)[tile] == :rubble
 }
 
 // The open floor where an elephant of the herd to move would be in danger.
 pub fn unsafe_floor(game: Game) -> List<Spot> {
   if game.is_over() or game.cave.is_calm() { return [] }
-  way_left = routes.steps_from_outside(settled_by_last_move(game.cave, game.turn, game.mover()))
+  way_left = routes.steps_from_outside(settled_by_last_move(game.cave, game, game.mover()))
   all_spots.filter(tile => game.cave.terrain[tile] == :floor and way_left[tile] is none)
 }
 
@@ -124,7 +124,7 @@ pub fn unsafe_floor(game: Game) -> List<Spot> {
 pub fn in_danger(game: Game) -> List<ElephantId> {
   // No alarm is raised on a herd's last move, or after it.
   claim every id in result {
-    game.turn < if id < 3 { 46 } else { 47 }
+    game.turn < 2 * (game.lesson_rounds else 24) - if id < 3 { 2 } else { 1 }
   }
 
   if game.cave.is_calm() { return [] }
@@ -133,7 +133,7 @@ pub fn in_danger(game: Game) -> List<ElephantId> {
 
 // Whether an elephant would be in danger if the game had this cave.
 fn is_endangered(game: Game, id: ElephantId, cave: Cave) -> Bool {
-  ground = settled_by_last_move(cave, game.turn, herds.herd_of(id))
+  ground = settled_by_last_move(cave, game, herds.herd_of(id))
   routes.steps_from_outside(ground)[game.elephants[id].spot] is none
 }
 
@@ -143,8 +143,8 @@ fn at_end_of_turn(take cave: Cave) -> Cave {
 }
 
 // The ground once everything has fallen that has time to before the night ends.
-fn settled(take cave: Cave, turn: Int) -> Terrain {
-  for _ in turn..last_turn {
+fn settled(take cave: Cave, game: Game) -> Terrain {
+  for _ in game.turn..game.last_turn() {
     cave.end_turn()
     if cave.is_calm() or cave.salt_left() == 0 { break }
   }
@@ -154,9 +154,9 @@ fn settled(take cave: Cave, turn: Int) -> Terrain {
 
 // The ground when `herd` makes its last move, or as it is now if the herd has none after this turn.
 // That move comes early if a fall crushes the last salt.
-fn settled_by_last_move(take cave: Cave, turn: Int, herd: Herd) -> Terrain {
+fn settled_by_last_move(take cave: Cave, game: Game, herd: Herd) -> Terrain {
   var ground = cave.terrain
-  for played in turn + 1..last_turn {
+  for played in game.turn + 1..game.last_turn() {
     cave.end_turn()
     if cave.salt_left() == 0 { break }
     if mover_after(played) == herd {

@@ -48,7 +48,7 @@ test "a dig that closes more is blamed only for its own tiles, salt and elephant
 
 test "a dig isn't blamed for its own tile, if a second fall was going to bury that anyway" {
   game = play(maps.start(:unmapped, 1127), "B9xB8 K9xK8 F7xE7 G7xH7 F7-F5 K9-I9 B9xC9 G7xH7 F5xE5")
-  expect not game.cave.is_warned(at("D5")) and settled(game.cave, game.turn)[at("D5")] == :rubble
+  expect not game.cave.is_warned(at("D5")) and settled(game.cave, game)[at("D5")] == :rubble
   expect names(forecast_of(game, "D5").buried) == "D4"
 }
 

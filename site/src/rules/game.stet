@@ -7,13 +7,14 @@ import ./herds { Elephant, ElephantId, Elephants, Herd, elephant_count, herd_of,
 import ./routes { Steps }
 import ./ways { leads_to_daylight }
 
-pub const rounds = 24
+pub const rounds_in_a_game = 24
 pub const turns_per_round = 2
-pub const last_turn = rounds * turns_per_round
 pub const stride = 4
 pub const rounds_of_rest = 2
 
-// A herd may wait only when it can do nothing else.
+pub type Rounds = Int where 1 <= it <= rounds_in_a_game
+
+// A herd may wait only when it can do nothing else, except for Slate in a lesson.
 pub type Move = walk(elephant: ElephantId, to: Spot) | dig(elephant: ElephantId, block: Spot) | wait
 
 pub Move is Json
@@ -30,6 +31,8 @@ pub type Game {
   pub readonly elephants: Elephants,
   // The number of turns that have been played.
   pub readonly turn: Int,
+  // How long the night is, if it's a lesson.
+  pub readonly lesson_rounds: Rounds?,
   ochre_fed: Int,
   slate_fed: Int,
 }
@@ -40,7 +43,13 @@ pub type Game {
   claim every tile in 0..spot_count {
     if @cave.is_too_heavy(tile) { @cave.is_warned(tile) }
   }
-  claim 0 <= @turn <= last_turn
+  claim 0 <= @turn <= (@lesson_rounds else rounds_in_a_game) * turns_per_round
+  // Only a lesson has sleepers, and each is at its own place on the hillside.
+  claim every id in 0..elephant_count {
+    if @elephants[id].is_sleeper {
+      @lesson_rounds is not none and @elephants[id].spot == home(id)
+    }
+  }
 
 // No elephant is ever in rock or under rubble, and each has a tile to itself.
 fn are_safe(terrain: Terrain, elephants: Elephants) -> Bool {
@@ -53,12 +62,15 @@ fn are_safe(terrain: Terrain, elephants: Elephants) -> Bool {
 }
 
 // It's none unless the elephants have somewhere to stand and a way out, and no pillar starts out
-// overloaded.
-pub fn Game.new(terrain: Terrain, starts: [Spot]) -> Game? {
-  claim if result is some(game) { game.cave.is_calm() }
+// overloaded. In a lesson, those that start on the hillside sleep there all night.
+pub fn Game.new(terrain: Terrain, starts: [Spot], lesson_rounds: Rounds? = none) -> Game? {
+  claim if result is some(game) { game.cave.is_calm() and game.lesson_rounds == lesson_rounds }
 
   cave = Cave(terrain)
-  elephants = try Elephants.of(starts.map(spot => Elephant { spot }))
+  elephants = try Elephants.of(starts.map(spot => {
+    Elephant { spot, is_sleeper: lesson_rounds is not none and terrain[spot] == :outside }
+  }))
+
   if not are_safe(cave.terrain, elephants) { return none }
   way_in = routes.steps_from_outside(cave.terrain)
   if elephants.any(elephant => way_in[elephant.spot] is none) { return none }
@@ -67,7 +79,7 @@ pub fn Game.new(terrain: Terrain, starts: [Spot]) -> Game? {
     grid.every_spot_is_listed(cave.supports[tile])
   }
 
-  Game { cave, elephants, turn: 0, ochre_fed: 0, slate_fed: 0 }
+  Game { cave, elephants, turn: 0, lesson_rounds, ochre_fed: 0, slate_fed: 0 }
 }
 
 pub fn Game.mover(self) -> Herd {
@@ -81,16 +93,22 @@ pub fn mover_after(turns: Int) -> Herd {
   if turns % turns_per_round == 0 { :ochre } else { :slate }
 }
 
-pub fn Game.round(self) -> Int { min(@turn / turns_per_round + 1, rounds) }
+pub fn Game.rounds(self) -> Rounds { @lesson_rounds else rounds_in_a_game }
+
+pub fn Game.last_turn(self) -> Int { @rounds() * turns_per_round }
+
+pub fn Game.round(self) -> Int { min(@turn / turns_per_round + 1, @rounds()) }
 
 pub fn Game.fed(self, herd: Herd) -> Int {
   if herd == :ochre { @ochre_fed } else { @slate_fed }
 }
 
 pub fn Game.is_over(self) -> Bool {
-  claim result == (@turn == 48 or not @cave.terrain.any(ground => ground.is_pillar()))
+  claim result
+    == (@turn == 2 * (@lesson_rounds else 24)
+      or not @cave.terrain.any(ground => ground.is_pillar()))
 
-  @turn == last_turn or @cave.salt_left() == 0
+  @turn == @last_turn() or @cave.salt_left() == 0
 }
 
 // The better-fed herd, or none if they're level.
@@ -104,7 +122,9 @@ pub fn Game.elephant_at(self, spot: Spot) -> ElephantId? {
   ElephantId.of(try @elephants.find_where(elephant => elephant.spot == spot))
 }
 
-pub fn Game.is_resting(self, id: ElephantId) -> Bool { @turn < @elephants[id].rests_until }
+pub fn Game.is_resting(self, id: ElephantId) -> Bool {
+  @elephants[id].is_sleeper or @turn < @elephants[id].rests_until
+}
 
 pub fn Game.can_act(self, id: ElephantId) -> Bool {
   herd_of(id) == @mover() and not @is_resting(id) and not @is_over()
@@ -178,14 +198,15 @@ pub fn Game.moves(self) -> List<Move> {
     if move.elephant() is some(id) { prove @mover().members().has(id) and @moves_of(id).has(move) }
   }
 
-  if moves.is_empty() { [Move.wait] } else { moves }
+  if moves.is_empty() or @may_choose_to_wait() { moves + [Move.wait] } else { moves }
 }
 
 // The walks and digs that the rules permit.
 spec fn Game.is_legal(self, move: Move) -> Bool {
   id = move.elephant() else return false
   (terrain, elephant) = (@cave.terrain, @elephants[id])
-  is_able = not @is_over() and (id < 3) == (@turn % 2 == 0) and elephant.rests_until <= @turn
+  is_awake = not elephant.is_sleeper and elephant.rests_until <= @turn
+  is_able = not @is_over() and (id < 3) == (@turn % 2 == 0) and is_awake
   is_able and match move {
     :walk(_, goal) => @is_a_walk_away(id, goal)
     :dig(_, block) => are_adjacent(elephant.spot, block) and terrain[block].can_be_dug()
@@ -196,9 +217,10 @@ spec fn Game.is_legal(self, move: Move) -> Bool {
 pub fn Game.allows(self, move: Move) -> Bool {
   claim if move != :wait { result == @is_legal(move) }
 
-  // A herd waits only if it has no move.
+  // A herd waits only if it has no move, or is Slate in a lesson.
   claim if move == :wait {
-    result == (not @is_over() and every other: Move { not @is_legal(other) })
+    is_excused = @lesson_rounds is not none and @turn % 2 == 1
+    result == (not @is_over() and (is_excused or every other: Move { not @is_legal(other) }))
   }
 
   prove every id in 0..elephant_count {
@@ -212,9 +234,14 @@ pub fn Game.allows(self, move: Move) -> Bool {
         and are_adjacent(@elephants[id].spot, block)
         and @cave.terrain[block].can_be_dug()
     }
-    :wait => not @is_over() and @mover().members().all(id => @moves_of(id).is_empty())
+    :wait => not @is_over() and (@may_choose_to_wait() or @is_stuck())
   }
 }
+
+fn Game.may_choose_to_wait(self) -> Bool { @lesson_rounds is not none and @mover() == :slate }
+
+// Whether the herd to move can neither walk nor dig.
+pub fn Game.is_stuck(self) -> Bool { @mover().members().all(id => @moves_of(id).is_empty()) }
 
 // The salt that a move puts in the mouth of the herd that makes it.
 pub fn Game.mouthful(self, move: Move) -> Int {
@@ -235,6 +262,7 @@ pub fn Game.after(self, move: Move) -> Game? {
   claim (result is none) == not @allows(move)
   claim if result is some(next) {
     next.turn == @turn + 1
+      and next.lesson_rounds == @lesson_rounds
       and next.fed(@mover()) == @fed(@mover()) + @mouthful(move)
       and next.fed(@mover().rival()) == @fed(@mover().rival())
   }
@@ -278,6 +306,7 @@ pub fn Game.after(self, move: Move) -> Game? {
     cave,
     elephants,
     turn: @turn + 1,
+    lesson_rounds: @lesson_rounds,
     ochre_fed: @ochre_fed + (if @mover() == :ochre { @mouthful(move) } else { 0 }),
     slate_fed: @slate_fed + (if @mover() == :slate { @mouthful(move) } else { 0 }),
   }
@@ -396,5 +425,12 @@ pub proof fn caught_elephants_lose_time(game: Game, move: Move, id: ElephantId) 
     if next.cave.terrain[game.elephants[id].spot] == :rubble {
       next.elephants[id] == Elephant { spot: home(id), rests_until: next.turn + 4 }
     }
+  }
+}
+
+// No move wakes a sleeper, or shifts it.
+pub proof fn sleepers_sleep_on(game: Game, move: Move, id: ElephantId) {
+  claim if game.after(move) is some(next) and game.elephants[id].is_sleeper {
+    move.elephant() != id and next.elephants[id] == game.elephants[id]
   }
 }

@@ -108,3 +108,24 @@ test "a game can't start with an elephant shut in" {
   expect Game(terrain, "E5 B6 B9 G2 K6 K9".words().list().map(at)) is not none
   expect Game(terrain, "E5 B6 B9 F1 K6 K9".words().list().map(at)) is none
 }
+
+fn lesson() -> Game { game_in(hall(), "E5 C10 B10 K6 J10 K10", lesson_rounds: 2) }
+
+test "a lesson ends after its own number of rounds" {
+  expect not play(lesson(), "E5-E6 wait E6-E5").is_over()
+  end = play(lesson(), "E5-E6 wait E6-E5 wait")
+  expect end.is_over() and end.round() == 2 and not is_allowed(end, "wait")
+}
+
+test "in a lesson Slate may wait when it could move, and Ochre may not" {
+  expect not is_allowed(lesson(), "wait")
+  game = play(lesson(), "E5-E6")
+  expect is_allowed(game, "K6xL6") and game.moves().has(:wait)
+  expect not is_allowed(play(start(), "E5-E6"), "wait")
+}
+
+test "an elephant that starts on the hillside sleeps in a lesson, and not in a game" {
+  expect not is_allowed(lesson(), "C10-C9")
+  expect not is_allowed(play(lesson(), "E5-E6 wait E6-E5"), "J10-J9")
+  expect is_allowed(game_in(hall(), "E5 C10 B10 K6 J10 K10"), "C10-C9")
+}

@@ -39,6 +39,7 @@ pub fn home(id: ElephantId) -> Spot {
 }
 
 // An elephant that has backed out can't move until the turn with the number `rests_until`.
-pub data Elephant { spot: Spot, rests_until: Int = 0 }
+// A sleeper takes no part in the night.
+pub data Elephant { spot: Spot, rests_until: Int = 0, is_sleeper: Bool = false }
 
 pub type Elephants = List<Elephant> where it.size == elephant_count

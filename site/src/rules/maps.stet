@@ -59,6 +59,8 @@ const ngwarisha = """
 
 // A new game. Only an unmapped cave depends on the seed.
 pub fn start(site: Site, seed: Int) -> Game {
+  claim result.lesson_rounds is none
+
   (terrain, ochre_starts) = match site {
     :kitum => drawn(kitum, ["D5", "B6", "D8"])
     :makingeny => drawn(makingeny, ["C5", "E7", "B8"])

@@ -1,6 +1,6 @@
 // The opponent's sense of how a game stands: the salt that each herd has eaten, and the salt that
 // it could still get to once the cracked roof has come down.
-import ./game { Game, last_turn, rounds_of_rest, stride, turns_per_round }
+import ./game { Game, rounds_of_rest, stride, turns_per_round }
 import ./grid { Spot, all_spots, neighbors, spot_count }
 import ./ground { Terrain }
 import ./herds { ElephantId, Herd }
@@ -40,7 +40,7 @@ fn prospect_of(game: Game, herd: Herd) -> Prospect {
 
 // Roof that falls after a herd's last move costs it nothing, so that's left standing.
 fn ground_at_last_move(game: Game, herd: Herd) -> Terrain {
-  moves_before = last_turn - game.turn - (if herd == :ochre { 2 } else { 1 })
+  moves_before = game.last_turn() - game.turn - (if herd == :ochre { 2 } else { 1 })
   List.filled_by(spot_count, tile => {
     match game.cave.warnings[tile] {
       :sagging if moves_before >= 1 => :rubble
@@ -60,7 +60,7 @@ fn threatened_in(game: Game, terrain: Terrain, herd: Herd) -> List<ElephantId> {
 // counts for most, and only as many count as it has turns.
 fn menu(game: Game, terrain: Terrain, herd: Herd, ours: [Int], theirs: [Int]) -> F64 {
   is_next = game.mover() == herd
-  turns_left = (last_turn - game.turn + (if is_next { 1 } else { 0 })) / turns_per_round
+  turns_left = (game.last_turn() - game.turn + (if is_next { 1 } else { 0 })) / turns_per_round
   var dishes = List<F64>()
   for block in all_spots {
     if not terrain[block].is_pillar() or ours[block] >= turns_left { continue }
@@ -86,7 +86,7 @@ fn turns_to_each_block(
   herd: Herd,
   threatened: [ElephantId],
 ) -> List<Int> {
-  var turns = List.filled(spot_count, last_turn)
+  var turns = List.filled(spot_count, game.last_turn())
   var is_reached = List.filled(spot_count, false)
 
   // `arrivals[n]` has the tiles that take the time of n steps to get to.

@@ -1,5 +1,5 @@
 // Helpers for writing positions in tests.
-import ./game { Game, Move }
+import ./game { Game, Move, Rounds }
 import ./grid { Spot }
 import ./ground { Terrain }
 
@@ -38,8 +38,9 @@ pub fn bare_hall() -> Terrain {
 }
 
 // A game with the six elephants on these tiles, the ochre herd's first.
-pub fn game_in(terrain: Terrain, starts: Str) -> Game {
-  Game(terrain, starts.words().list().map(at)) else panic("a game can't start like that")
+pub fn game_in(terrain: Terrain, starts: Str, lesson_rounds: Rounds? = none) -> Game {
+  Game(terrain, starts.words().list().map(at), lesson_rounds: lesson_rounds)
+    else panic("a game can't start like that")
 }
 
 // Reads a move such as "E5-E6", which is a walk, or "E5xF5", which is a dig.
