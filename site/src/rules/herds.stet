@@ -30,6 +30,10 @@ pub fn Herd.members(self) -> List<ElephantId> {
 
 const names: List<Text> = ["Asha", "Bibi", "Chui", "Tembo", "Pili", "Zuri"]
 
+// The two that are awake in the lessons.
+pub const asha: ElephantId = 0
+pub const tembo: ElephantId = 3
+
 pub fn name(id: ElephantId) -> Str { names[id] }
 
 // Each elephant has a place of its own on the hillside, in front of its herd's cave mouth.

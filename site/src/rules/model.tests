@@ -6,6 +6,7 @@ import ./game { Game, Move }
 import ./grid { Spot }
 import ./ground { Ground }
 import ./herds { ElephantId }
+import ./lessons { Lesson }
 import ./maps { Site }
 
 pub type Model {
@@ -16,6 +17,10 @@ pub type Model {
   wakes: List<Int> = [0, 0, 0, 0, 0, 0],
   fed: List<Int> = [0, 0],
   turn: Int = 0,
+  // These differ in a lesson.
+  turns_in_all: Int = 48,
+  sleepers: List<Int> = [],
+  may_slate_wait: Bool = false,
 }
 
 const tiles: List<Int> = List.filled_by(154, tile => tile)
@@ -56,7 +61,7 @@ fn Model.daylit(self) -> List<Int> { @spread(tiles[140..], 154, []) }
 fn Model.moves(self) -> List<Move> {
   var moves = List<Move>()
   for id in 0..6 {
-    if id / 3 != @turn % 2 or @wakes[id] > @turn { continue }
+    if id / 3 != @turn % 2 or @wakes[id] > @turn or @sleepers.has(id) { continue }
     for tile in beside(@places[id]) {
       if @ground[tile].salt > 0 or @ground[tile] == :rubble { moves.push(:dig(id, tile)) }
     }
@@ -64,7 +69,8 @@ fn Model.moves(self) -> List<Move> {
     for tile in @spread([@places[id]], 4, @places)[1..] { moves.push(:walk(id, tile)) }
   }
 
-  if moves.is_empty() { [Move.wait] } else { moves }
+  if moves.is_empty() or (@may_slate_wait and @turn % 2 == 1) { moves.push(:wait) }
+  moves
 }
 
 pub fn Model.play(edit self, move: Move) {
@@ -100,6 +106,15 @@ pub fn Model.play(edit self, move: Move) {
 // A model of a game that has just begun.
 pub fn model_of(game: Game) -> Model {
   Model { ground: game.cave.terrain, places: game.elephants.map(elephant => Int(elephant.spot)) }
+}
+
+pub fn model_of_lesson(lesson: Lesson) -> Model {
+  Model {
+    ..model_of(lesson.start()),
+    turns_in_all: if lesson.number() == 1 { 6 } else { 8 },
+    sleepers: if lesson.number() == 7 { [1, 2, 4, 5] } else { [1, 2, 3, 4, 5] },
+    may_slate_wait: true,
+  }
 }
 
 // Digging whenever it's possible brings down far more roof than careful play does.
@@ -145,7 +160,9 @@ test "whole games agree with the model, move for move" {
 pub fn Model.left_alone_after(self, move: Move) -> Model {
   var model = self
   model.play(move)
-  while not model.due.is_empty() and model.turn < 48 and model.ground.any(it => it.salt > 0) {
+  while not model.due.is_empty()
+      and model.turn < @turns_in_all
+      and model.ground.any(it => it.salt > 0) {
     model.play(:wait)
   }
 
@@ -162,7 +179,7 @@ fn Model.larder(self) -> List<Int> {
 // still after `move`.
 pub fn Model.in_danger_after(self, move: Move) -> List<ElephantId> {
   end = @left_alone_after(move)
-  turns_in_the_night = if end.ground.any(it => it.salt > 0) { 48 } else { end.turn }
+  turns_in_the_night = if end.ground.any(it => it.salt > 0) { @turns_in_all } else { end.turn }
   herds.everyone.filter(id => {
     backs_out_at = end.wakes[id] - 4
     backs_out_at > @turn and any turn in backs_out_at..turns_in_the_night { turn % 2 == id / 3 }
@@ -254,4 +271,34 @@ test "the scales and the alarms foretell what the model then does" {
   }
 
   expect beside_doomed_elephants >= 30 and beside_doomed_salt >= 30
+}
+
+test "a lesson's moves, roof, scales and alarms agree with the model too" {
+  set_time_limit(120s)
+  var retreats = 0
+  for seed in 0..140 {
+    var rng = random.new(seed)
+    lesson = Lesson.all[seed % 7]
+    var game = lesson.start(), model = model_of_lesson(lesson)
+    while not game.is_over() {
+      expect Set.of(game.moves()) == Set.of(model.moves())
+      expect forecast.in_danger(game) == model.in_danger_after(:wait)
+      for move in game.moves() {
+        if move is :dig(_, block) and forecast.weigh(game, block) is some(seen) {
+          expect_blame(seen, model, model.left_alone_after(:wait))
+        }
+      }
+
+      any_move = rng.choice(game.moves()) else panic("there's always a move")
+      move = if rng.below(3) == 0 { any_move } else { reckless_move(game, edit rng) }
+      game = game.after(move) else panic("a listed move is allowed")
+      model.play(move)
+      expect_same(game, model)
+    }
+
+    expect model.turn == model.turns_in_all or game.cave.salt_left() == 0
+    retreats += model.wakes.count(turn => turn > 0)
+  }
+
+  expect retreats >= 30
 }
