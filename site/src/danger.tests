@@ -40,7 +40,7 @@ fn named_in(words: Str) -> List<ElephantId> {
 
 fn expect_true_words(position: Position) {
   (game, model) = (position.game, position.model)
-  notice = wording.warning(Night { setup: Setup {}, turns: [], game }) else ""
+  notice = wording.warning(Night { kind: :game(Setup {}), turns: [], game }) else ""
   expect named_in(notice) == model.in_danger_after(:wait)
   herd = if game.turn % 2 == 0 { "Ochre" } else { "Slate" }
   is_reassured = game.turn >= 46 and not game.cave.is_calm()

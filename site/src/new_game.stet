@@ -6,8 +6,8 @@ import ./rules/opponent { Level }
 import ./session
 
 pub view NewGame(on.close) {
-  var site = session.night.setup.site
-  var computer: Level? = session.night.setup.computer
+  var site = session.game_setup.site
+  var computer: Level? = session.game_setup.computer
 
   fn begin() {
     session.start(Setup { site: @site, seed: u32(Random.below(1_000_000)), computer: @computer })

@@ -17,10 +17,14 @@ pub view Scoreboard() {
 
 view Tally(herd: Herd) {
   live is_moving = session.game.mover() == herd and not session.game.is_over()
-  live player = match session.night.setup.computer {
-    none => "herd"
-    some(_) if herd == :ochre => "(you)"
-    some(level) => level.label
+  live player = match session.night.kind {
+    :game(setup) if setup.computer is some(level) => if herd == :ochre {
+      "(you)"
+    } else {
+      level.label
+    }
+    :lesson(_) if herd == :ochre => "(you)"
+    else => "herd"
   }
 
   <div class="tally {herd.name}" class.moving={@is_moving}>

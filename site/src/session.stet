@@ -8,6 +8,7 @@ const pause_before_a_reply = 450ms
 
 live saved = storage.slot("salt-cave", Record {})
 
+pub live game_setup = @saved.value.setup
 pub live night = night.replay(@saved.value)
 pub live game = @night.game
 pub live needs_a_person = @night.needs_a_person()
@@ -17,13 +18,11 @@ pub live playback: Playback? = @night.turns.last().map(turn => Playback(turn))
 // Does nothing if the move isn't allowed.
 pub fn play(move: Move) {
   if not @game.allows(move) { return }
-  var record = @night.record()
-  record.moves.push(move)
-  save(record)
+  save(Record { setup: @game_setup, moves: @night.moves() + [move] })
 }
 
 pub fn undo() {
-  if @night.undone() is some(record) { save(record) }
+  if @night.undone() is some(moves) { save(Record { setup: @game_setup, moves }) }
 }
 
 pub fn start(setup: Setup) { save(Record { setup }) }

@@ -14,7 +14,7 @@ pub fn entries(night: Night) -> List<Entry> {
   var last_reason: Text? = none
   for turn in night.turns {
     herd = turn.before.mover()
-    reason = if night.setup.is_played_by_hand(herd) { none } else { passed_up(turn) }
+    reason = if night.kind.is_played_by_hand(herd) { none } else { passed_up(turn) }
 
     // A block can be passed up for many turns in a row, and once is enough to say so.
     news = if reason == last_reason { none } else { reason }
@@ -36,7 +36,8 @@ fn deed(turn: Turn) -> Text {
     :walk(id, goal) => "{herds.name(id)} walks to {grid.name(goal)}."
     :dig(id, block) if salt == 0 => "{herds.name(id)} clears {grid.name(block)}."
     :dig(id, block) => "{herds.name(id)} eats {salt} salt at {grid.name(block)}."
-    :wait => "{turn.before.mover().label} has to wait."
+    :wait if turn.before.is_stuck() => "{turn.before.mover().label} has to wait."
+    :wait => "{turn.before.mover().label} waits."
   }
 }
 

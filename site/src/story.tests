@@ -1,5 +1,5 @@
 import ./rules/night { Setup }
-import ./rules/sketch { game_in, hall, move_in, play }
+import ./rules/sketch { game_in, hall, lesson_after, move_in, play }
 
 fn night_of(moves: Str, setup: Setup) -> Night {
   var game = game_in(hall(), "B9 B6 C9 G5 K6 F2")
@@ -10,7 +10,7 @@ fn night_of(moves: Str, setup: Setup) -> Night {
     game = after
   }
 
-  Night { setup, turns, game }
+  Night { kind: :game(setup), turns, game }
 }
 
 fn told(moves: Str, setup: Setup = Setup { computer: none }) -> List<Text> {
@@ -37,4 +37,10 @@ test "the computer says which richer block would have overloaded a pillar" {
 test "the summary counts falls, and the salt that was neither eaten nor crushed" {
   expect summary(night_of("B6-E6 G5xF5 B9-B8 K6xL6", Setup {}))
     == "The roof fell once, and 14 salt is left in the walls."
+}
+
+test "in a lesson, Slate is said to have to wait only if it has no move" {
+  expect entries(lesson_after(:walk, "C8xB8"))[0].text == "Slate has to wait."
+  expect entries(lesson_after(:rival, "E6xD6 E6-F7 F7xG7 F7xF6"))[0].text
+    .starts_with("Slate waits.")
 }

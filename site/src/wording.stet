@@ -19,9 +19,9 @@ pub fn prompt(night: Night) -> Text {
   game = night.game
   mover = game.mover().label
   if game.is_over() { return "The night is over." }
-  if game.allows(:wait) { return "{mover} can't move, and has to wait." }
+  if game.is_stuck() { return "{mover} can't move, and has to wait." }
   if not night.needs_a_person() { return "{mover} is weighing the roof…" }
-  whose = if night.setup.computer is none { "{mover}'s" } else { "Your" }
+  whose = if night.kind.is_played_by_hand(:slate) { "{mover}'s" } else { "Your" }
   "{whose} turn. Walk to a dot, or dig a marked block."
 }
 

@@ -4,7 +4,7 @@ import ./rules/sketch { at, bare_hall, game_in, hall, play }
 test "amber roof isn't warned of if the red will crush the last salt first" {
   game = play(game_in(bare_hall(), "E5 B6 B9 D4 K6 K9"), "E5xF5 D4xE4")
   expect game.cave.warnings.has(:cracked)
-  expect warning(Night { setup: Setup {}, turns: [], game })
+  expect warning(Night { kind: :game(Setup {}), turns: [], game })
     == "The red roof falls after this move."
 }
 
@@ -13,7 +13,7 @@ test "nobody is in danger from the fall that ends the night" {
   game = play(game_in(bare_hall(), "E5 B6 F3 D4 K6 K9"), "E5xF5 D4xE4")
   end = play(game, "B6-B7")
   expect end.is_over() and end.elephants[2].spot == at("B10")
-  expect warning(Night { setup: Setup {}, turns: [], game })
+  expect warning(Night { kind: :game(Setup {}), turns: [], game })
     == "The red roof falls after this move."
 }
 

@@ -4,8 +4,10 @@ import json { Json }
 import ./game { Game, Move }
 import ./grid { Spot, all_spots }
 import ./herds { ElephantId, Herd }
+import ./lessons { Lesson }
 import ./maps { Site }
 import ./opponent { Level }
+import ./tembo
 
 // `computer` plays the slate herd. If it's none, two people share the screen.
 pub data Setup is Json { site: Site = :kitum, seed: u32 = 0, computer: Level? = :calf }
@@ -30,42 +32,63 @@ pub fn Turn.retreated(self) -> List<ElephantId> {
   herds.everyone.filter(id => @after.elephants[id].rests_until > @before.elephants[id].rests_until)
 }
 
-pub data Night { setup: Setup, turns: List<Turn>, game: Game }
+pub type Kind = game(Setup) | lesson(Lesson)
 
-// A record that has been tampered with is followed up to its first illegal move.
-pub fn replay(record: Record) -> Night {
-  claim result.setup == record.setup and result.turns.size <= record.moves.size
+pub fn Kind.start(self) -> Game {
+  match self {
+    :game(setup) => maps.start(setup.site, setup.seed)
+    :lesson(lesson) => lesson.start()
+  }
+}
+
+// In a lesson, Slate can make no move but Tembo's.
+pub fn Kind.admits(self, game: Game, move: Move) -> Bool {
+  self is :game(_) or game.mover() == :ochre or move == tembo.choose(game)
+}
+
+pub fn Kind.is_played_by_hand(self, herd: Herd) -> Bool {
+  herd == :ochre or (self is :game(setup) and setup.computer is none)
+}
+
+pub data Night { kind: Kind, turns: List<Turn>, game: Game }
+
+// Moves that have been tampered with are followed up to the first illegal one.
+pub fn Night.new(kind: Kind, moves: [Move]) -> Night {
+  claim result.kind == kind and result.turns.size <= moves.size
+  claim (result.turns.first()?.before else result.game) == kind.start()
 
   // Each turn is the next saved move, played by the rules from where the last one left off.
   claim every i, turn in result.turns {
-    turn.move == record.moves[i]
+    turn.move == moves[i]
+      and kind.admits(turn.before, turn.move)
       and turn.before.after(turn.move) == turn.after
       and turn.after == (result.turns.get(i + 1)?.before else result.game)
   }
 
   // It stops only at a move that isn't allowed.
-  claim if record.moves.get(result.turns.size) is some(move) { not result.game.allows(move) }
+  claim if moves.get(result.turns.size) is some(move) {
+    not result.game.allows(move) or not kind.admits(result.game, move)
+  }
 
-  var game = maps.start(record.setup.site, record.setup.seed)
+  var game = kind.start()
   var turns = List<Turn>()
-  for move in record.moves {
+  for move in moves {
+    if not kind.admits(game, move) { break }
     after = game.after(move) else break
     turns.push(Turn { before: game, move, after })
     game = after
   }
 
-  Night { setup: record.setup, turns, game }
+  Night { kind, turns, game }
 }
 
-pub fn Night.record(self) -> Record {
-  Record { setup: @setup, moves: @turns.map(turn => turn.move) }
-}
+pub fn replay(record: Record) -> Night { Night(:game(record.setup), record.moves) }
 
-pub fn Setup.is_played_by_hand(self, herd: Herd) -> Bool { herd == :ochre or @computer is none }
+pub fn Night.moves(self) -> List<Move> { @turns.map(turn => turn.move) }
 
 // Whether the game is waiting for a person. A herd that can only wait does so by itself.
 pub fn Night.needs_a_person(self) -> Bool {
-  not @game.is_over() and @setup.is_played_by_hand(@game.mover()) and not @game.allows(:wait)
+  not @game.is_over() and @kind.is_played_by_hand(@game.mover()) and not @game.allows(:wait)
 }
 
 // The move that the page makes when it doesn't need a person.
@@ -74,20 +97,25 @@ pub fn Night.automatic_move(self) -> Move? {
   claim if @needs_a_person() { result is none }
 
   // The slate herd is played at the level that was chosen.
-  claim if @setup.computer is some(level) and @game.mover() == :slate and not @game.allows(:wait) {
-    result == opponent.choose(@game, level)?.move
+  claim if @kind is :game(setup) and setup.computer is some(level) {
+    if @game.mover() == :slate and not @game.allows(:wait) {
+      result == opponent.choose(@game, level)?.move
+    }
   }
 
-  if @game.allows(:wait) { return :wait }
-  if @setup.is_played_by_hand(@game.mover()) { return none }
-  opponent.choose(@game, try @setup.computer)?.move
+  if @game.is_over() or @needs_a_person() { return none }
+  match @kind {
+    :lesson(_) if @game.mover() == :slate => tembo.choose(@game)
+    :game(setup) if not @game.allows(:wait) => opponent.choose(@game, try setup.computer)?.move
+    else => :wait
+  }
 }
 
-// The game as it was before the last move that a person chose, or none if they've made none.
-pub fn Night.undone(self) -> Record? {
+// The moves before the last that a person chose, or none if they've made none.
+pub fn Night.undone(self) -> List<Move>? {
   last_choice = try @turns.find_last_where(turn => {
-    @setup.is_played_by_hand(turn.before.mover()) and turn.move != :wait
+    @kind.is_played_by_hand(turn.before.mover()) and turn.move != :wait
   })
 
-  Record { setup: @setup, moves: @turns[..last_choice].map(turn => turn.move) }
+  @turns[..last_choice].map(turn => turn.move)
 }

@@ -2,6 +2,8 @@
 import ./game { Game, Move, Rounds }
 import ./grid { Spot }
 import ./ground { Terrain }
+import ./lessons { Lesson }
+import ./night { Night }
 
 // The tile with a name such as "C4".
 pub fn at(name: Str) -> Spot { grid.named(name) else panic("no tile is called {name}") }
@@ -58,4 +60,18 @@ pub fn play(take game: Game, moves: Str) -> Game {
   }
 
   game
+}
+
+// The night after a person's move, and all that the page then plays by itself.
+pub fn answered(night: Night, move: Move) -> Night {
+  next = Night(night.kind, night.moves() + [move])
+  expect next.turns.size > night.turns.size
+  answered(next, next.automatic_move() else return next)
+}
+
+// Only Asha's moves are written.
+pub fn lesson_after(lesson: Lesson, hers: Str) -> Night {
+  var night = Night(:lesson(lesson), [])
+  for written in hers.words() { night = answered(night, move_in(night.game, written)) }
+  night
 }
