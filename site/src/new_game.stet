@@ -6,8 +6,8 @@ import ./rules/opponent { Level }
 import ./session
 
 pub view NewGame(on.close) {
-  var site = session.game_setup.site
-  var computer: Level? = session.game_setup.computer
+  var site = session.own_setup.site
+  var computer: Level? = session.own_setup.computer
 
   fn begin() {
     session.start(Setup { site: @site, seed: u32(Random.below(1_000_000)), computer: @computer })
@@ -48,7 +48,7 @@ pub view NewGame(on.close) {
           on.choose={@computer = none}
         />
       </fieldset>
-      if session.can_undo and not session.game.is_over() {
+      if session.own_night.undone() is not none and not session.own_night.game.is_over() {
         <p>"This ends the game that you're playing."</p>
       }
       <footer>

@@ -16,7 +16,7 @@ pub view Result(on.new_game) {
   if @is_shown {
     <section class="result" role="alert">
       <h2>{story.verdict(session.game)}</h2>
-      if session.game_setup.computer is not none {
+      if session.own_setup.computer is not none {
         <p id="outcome">{story.outcome(session.game.leader())}</p>
       }
       <p class="final">

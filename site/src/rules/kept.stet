@@ -1,0 +1,60 @@
+// All that the page keeps, and every way in which that can change.
+import json { Json }
+import ./game { Move }
+import ./lessons { Lesson }
+import ./night { Night, Record, Setup }
+
+pub data Attempt is Json { lesson: Lesson, moves: List<Move> = [] }
+
+pub data Progress is Json { open: Attempt? = none, passed: List<Lesson> = [] }
+
+// The game is set aside while a lesson is open.
+pub data Kept { game: Record, progress: Progress }
+
+// `set_moves` is for the night that's shown, and covers both a move and an undo.
+pub type Change = set_moves(List<Move>) | new_game(Setup) | open_lesson(Lesson) | leave_lesson
+
+// The night that's shown.
+pub fn Kept.night(self) -> Night {
+  attempt = @progress.open else return night.replay(@game)
+  Night(:lesson(attempt.lesson), attempt.moves)
+}
+
+pub fn Kept.after(self, change: Change) -> Kept {
+  // No lesson changes the game set aside.
+  claim result.game == match change {
+    :new_game(setup) => Record { setup }
+    :set_moves(moves) if @progress.open is none => Record { setup: @game.setup, moves }
+    else => @game
+  }
+
+  // No tick is ever lost, and one is earned just when its lesson ends with the goal met.
+  claim every lesson: Lesson {
+    is_earned = change is :set_moves(moves)
+      and @progress.open?.lesson == lesson
+      and lesson.goal.is_met(Night(:lesson(lesson), moves).game)
+    result.progress.passed.has(lesson) == (@progress.passed.has(lesson) or is_earned)
+  }
+
+  var next = self
+  match change {
+    :set_moves(moves) if @progress.open is some(attempt) =>
+      next.progress.note(Attempt { ..attempt, moves })
+    :set_moves(moves) => next.game.moves = moves
+    :new_game(setup) => {
+      next.game = Record { setup }
+      next.progress.open = none
+    }
+    :open_lesson(lesson) => next.progress.open = Attempt { lesson }
+    :leave_lesson => next.progress.open = none
+  }
+
+  next
+}
+
+fn Progress.note(edit self, attempt: Attempt) {
+  lesson = attempt.lesson
+  is_passed = lesson.goal.is_met(Night(:lesson(lesson), attempt.moves).game)
+  if is_passed and not @passed.has(lesson) { @passed.push(lesson) }
+  @open = attempt
+}
