@@ -1,8 +1,10 @@
 import widgets/shortcuts
 import ./board { Board }
+import ./brief { Brief }
 import ./commands
 import ./help { Help }
 import ./journal { Journal }
+import ./lesson_list { LessonList }
 import ./new_game { NewGame }
 import ./result { Result }
 import ./scales { Scales }
@@ -25,8 +27,9 @@ fn press_shortcut(event: KeyEvent) {
 
 view Page() {
   <main class="night dark" on.keydown={press_shortcut(event)}>
-    <header><h1>"Pillars of the Salt Cave"</h1></header>
+    if session.lesson is none { <header><h1>"Pillars of the Salt Cave"</h1></header> }
     <Scoreboard/>
+    if session.lesson is some(lesson) { <Brief lesson={lesson}/> }
     <div class="stage">
       <Board/>
       if session.game.is_over() { <Result on.new_game={commands.run(:new_game)}/> }
@@ -38,6 +41,9 @@ view Page() {
     </div>
     <Toolbar/>
     if commands.open_dialog == :new_game { <NewGame on.close={commands.close_dialog()}/> }
+    if commands.open_dialog == :lessons {
+      <LessonList on.choose={commands.run(:open_lesson(value))} on.close={commands.close_dialog()}/>
+    }
     if commands.open_dialog == :help { <Help on.close={commands.close_dialog()}/> }
   </main>
 }

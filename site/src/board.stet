@@ -34,13 +34,14 @@ const idle_frame_ms = 30.0
 
 fn animate(canvas: HTMLCanvasElement) {
   var easel = Easel(canvas) else return
-  var turn = session.game.turn
+  var lesson = session.lesson, turn = session.game.turn
   var moved_at: F64? = none
   var painted_at = 0.0
   loop {
     now = await Window.next_frame()
-    if session.game.turn != turn {
-      moved_at = if session.game.turn > turn { now } else { none }
+    if (session.lesson, session.game.turn) != (lesson, turn) {
+      moved_at = if session.lesson == lesson and session.game.turn > turn { now } else { none }
+      lesson = session.lesson
       turn = session.game.turn
     }
 

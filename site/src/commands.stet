@@ -1,6 +1,7 @@
 // Everything that a key or a toolbar button can do.
 import widgets/shortcuts { Command }
 import ./controls
+import ./rules/lessons { Lesson }
 import ./session
 import ./sound
 
@@ -13,9 +14,12 @@ pub type Action =
   | roof
   | mute
   | new_game
+  | lessons
+  | open_lesson(Lesson)
+  | leave_lesson
   | help
 
-pub type Dialog = new_game | help
+pub type Dialog = new_game | lessons | help
 
 pub var open_dialog: Dialog? = none
 
@@ -31,6 +35,7 @@ pub const all: List<Command<Action>> = [
   Command { id: Action.roof, label: "Show where the roof rests", keys: "r" },
   Command { id: Action.mute, label: "Sound on or off", keys: "s" },
   Command { id: Action.new_game, label: "New game", keys: "n" },
+  Command { id: Action.lessons, label: "Lessons", keys: "l" },
   Command { id: Action.help, label: "Rules", keys: "?" },
 ]
 
@@ -44,8 +49,17 @@ pub fn run(action: Action) {
     :roof => controls.toggle_roof()
     :mute => sound.toggle()
     :new_game => @open_dialog = :new_game
+    :lessons => @open_dialog = :lessons
+    :open_lesson(lesson) => {
+      close_dialog()
+      session.open_lesson(lesson)
+    }
+    :leave_lesson => session.leave_lesson()
     :help => @open_dialog = :help
   }
+
+  // An aim from another cave would let a finger move with one tap.
+  if action is :open_lesson(_) | :leave_lesson { controls.aim_at(none) }
 
   // Enter has to go to the cave next, and not to a button that was pressed earlier.
   if action is :step(_, _) | :next_elephant | :hint { Window.focus("cave") }

@@ -6,7 +6,7 @@ pub view Journal() {
   live entries = story.entries(session.night)
 
   <div class="journal" role="log" aria-label="Moves" tabindex="0">
-    if @entries.is_empty() {
+    if @entries.is_empty() and session.lesson is none {
       <p>
         "Eat more salt than the other herd by dawn. But the salt holds up the roof: each block that "
         "you eat hands its load to its neighbors, and an overloaded pillar falls a round later."

@@ -3,6 +3,7 @@ import json
 import test_tabs { BrowserTab, TestColor, css, open_blank_tab, wait }
 import ./rules/game { Move }
 import ./rules/grid
+import ./rules/lessons { Lesson }
 import ./rules/night { Record, Setup }
 import ./rules/sketch
 
@@ -31,6 +32,35 @@ pub fn open_saved(record: Record) -> BrowserTab {
   tab.store(:local, "salt-cave", json.encode(record))
   tab.visit("/")
   tab
+}
+
+pub fn open_page() -> BrowserTab {
+  tab = open_blank_tab()
+  tab.resize(1280, 800)
+  tab.set_frame_rate(2)
+  tab.visit("/")
+  tab
+}
+
+pub fn choose_lesson(tab: BrowserTab, lesson: Lesson) {
+  tab.click("Lessons")
+  tab.click(lesson.title)
+}
+
+// The titles that have a tick in the list of lessons.
+pub fn ticked(tab: BrowserTab) -> Text {
+  tab.press("l")
+  titles = text(tab, "dialog li:has(.tick) button")
+  tab.click("Close")
+  titles
+}
+
+// Makes Asha's moves, such as "C8-E6 E6xE5", and gives Slate time to answer each.
+pub fn lead(tab: BrowserTab, moves: Str) {
+  for written in moves.words() {
+    click(tab, written[3..])
+    wait(3s)
+  }
 }
 
 // Where a tile is on the screen. The offsets are from its middle, in hundredths of a tile.

@@ -2,6 +2,8 @@
 
 p { margin: 0 }
 
+button { justify-self: center }
+
 #warning {
   padding: 6px 10px;
   border-radius: 10px;

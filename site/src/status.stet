@@ -1,4 +1,5 @@
 // Whose turn it is, and whether the roof is about to fall.
+import ./commands
 import ./session
 import ./wording
 
@@ -16,5 +17,8 @@ pub view Status() {
       <p id="warning" class={@tone}>{warning}</p>
     }
     <p id="prompt">{wording.prompt(session.night)}</p>
+    if session.lesson is none and session.night.turns.is_empty() and session.passed.is_empty() {
+      <button class="primary small" on.click={commands.run(:open_lesson(:walk))}>"Start with a lesson"</button>
+    }
   </div>
 }
