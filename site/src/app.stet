@@ -32,7 +32,7 @@ view Page() {
     if session.lesson is some(lesson) { <Brief lesson={lesson}/> }
     <div class="stage">
       <Board/>
-      if session.game.is_over() { <Result on.new_game={commands.run(:new_game)}/> }
+      if session.game.is_over() { <Result key={session.lesson}/> }
     </div>
     <Status/>
     <div class="notes">

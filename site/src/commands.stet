@@ -17,6 +17,7 @@ pub type Action =
   | lessons
   | open_lesson(Lesson)
   | leave_lesson
+  | back_to_round(Int)
   | help
 
 pub type Dialog = new_game | lessons | help
@@ -55,6 +56,7 @@ pub fn run(action: Action) {
       session.open_lesson(lesson)
     }
     :leave_lesson => session.leave_lesson()
+    :back_to_round(round) => session.go_back_to(round)
     :help => @open_dialog = :help
   }
 

@@ -1,6 +1,6 @@
 // Helpers that use the page as a player does.
 import json
-import test_tabs { BrowserTab, TestColor, css, open_blank_tab, wait }
+import test_tabs { BrowserTab, TestColor, becomes_true, css, open_blank_tab, wait }
 import ./rules/game { Move }
 import ./rules/grid
 import ./rules/lessons { Lesson }
@@ -61,6 +61,12 @@ pub fn lead(tab: BrowserTab, moves: Str) {
     click(tab, written[3..])
     wait(3s)
   }
+}
+
+// All that the result says and offers, once the night has run out.
+pub fn verdict(tab: BrowserTab) -> Text {
+  expect becomes_true(10s, () => tab.count(css(".result")) == 1)
+  text(tab, ".result h2, .result p, .result button")
 }
 
 // Where a tile is on the screen. The offsets are from its middle, in hundredths of a tile.

@@ -1,5 +1,5 @@
 import test_tabs { css, wait }
-import ./player { click, open_after, point, score, text }
+import ./player { choose_lesson, click, lead, open_after, open_page, point, score, text, verdict }
 import ./rules/night { Setup }
 
 with test_tabs
@@ -75,4 +75,27 @@ test "against the computer, the result also says how it went for you" {
   tab = open_after("{idling()} {ending} D8-C8 I8-J8", setup: Setup {})
   wait(2s)
   expect text(tab, ".result h2, #outcome") == said
+}
+
+test "a failed lesson offers the round that it slipped away in, and a passed one the next lesson" {
+  set_time_limit(120s)
+  tab = open_page()
+  choose_lesson(tab, :walk)
+  lead(tab, "C8-E6 E6xE5 E6-D6")
+  expect verdict(tab)
+    == "Not this time | 6 to 0 | It slipped away in round 3. | Back to round 3 | See the cave"
+  tab.click("Back to round 3")
+  expect score(tab) == "6 | Round 3 of 3 | 0"
+  lead(tab, "E6xF6")
+  expect verdict(tab) == "Lesson passed | 12 to 0 | See the cave | Next lesson"
+}
+
+test "a finished game's result comes back after a lesson's was dismissed" {
+  set_time_limit(120s)
+  tab = open_after(idling() + "B6xA6 K6xL6 D8-C8 I8-J8")
+  choose_lesson(tab, :walk)
+  lead(tab, "C8-E6 E6xE5 E6xF6")
+  tab.click("See the cave")
+  tab.click("Back to my game")
+  expect verdict(tab).starts_with("The herds are equally well fed | 1 to 1")
 }

@@ -36,6 +36,8 @@ pub fn undo() {
   if @night.undone() is some(moves) { save(:set_moves(moves)) }
 }
 
+pub fn go_back_to(round: Int) { save(:set_moves(@night.moves_before(round))) }
+
 pub fn start(setup: Setup) { save(:new_game(setup)) }
 
 pub fn open_lesson(chosen: Lesson) { save(:open_lesson(chosen)) }

@@ -86,6 +86,10 @@ pub fn replay(record: Record) -> Night { Night(:game(record.setup), record.moves
 
 pub fn Night.moves(self) -> List<Move> { @turns.map(turn => turn.move) }
 
+pub fn Night.moves_before(self, round: Int) -> List<Move> {
+  @turns.filter(turn => turn.before.round() < round).map(turn => turn.move)
+}
+
 // Whether the game is waiting for a person. A herd that can only wait does so by itself.
 pub fn Night.needs_a_person(self) -> Bool {
   not @game.is_over() and @kind.is_played_by_hand(@game.mover()) and not @game.allows(:wait)
