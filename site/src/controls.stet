@@ -1,4 +1,5 @@
 // What the player has picked, and is pointing at.
+import ./rules/coach
 import ./rules/forecast { Forecast }
 import ./rules/game { Move }
 import ./rules/grid { Spot }
@@ -36,6 +37,22 @@ pub live outlook: Forecast? = if not session.game.is_over() and @aim is some(aim
   none
 }
 
+// Whether Hint has found no way to the lesson's goal from this position.
+var is_stumped = false
+
+task forget_the_hint {
+  restart on session.night
+
+  @is_stumped = false
+}
+
+// Until a lesson ends, only Hint reveals that it's lost.
+pub live slipped_in: Int? = if @is_stumped and session.lesson is some(lesson) {
+  coach.slipped_in(lesson.goal, session.night)
+} else {
+  none
+}
+
 pub fn aim_at(spot: Spot?) { @aim = spot }
 
 pub fn toggle_roof() { @shows_roof = not @shows_roof }
@@ -67,12 +84,21 @@ pub fn move_aim(across: Int, down: Int) {
   @aim = grid.spot_at(x, y)
 }
 
-// Aims at the move that the strongest opponent would make.
+// Aims at the move that the strongest opponent would make, or in a lesson at one that keeps its goal in reach.
 pub fn suggest() {
   if not session.needs_a_person { return }
-  if opponent.choose(session.game, :matriarch)?.move is some(:walk(id, spot) | :dig(id, spot)) {
+  move = if session.lesson is some(lesson) {
+    coach.hint(lesson.goal, session.game)
+  } else {
+    opponent.choose(session.game, :matriarch)?.move
+  }
+
+  if move is some(:walk(id, spot) | :dig(id, spot)) {
     pick(id)
     @aim = spot
+  } else {
+    @aim = none
+    @is_stumped = true
   }
 }
 

@@ -4,6 +4,8 @@ import ./commands
 pub view Slip(round: Int) {
   <div class="slip">
     <p id="slip">"It slipped away in round {round}."</p>
-    <button class="primary" on.click={commands.run(:back_to_round(round))}>"Back to round {round}"</button>
+    <button class="primary" on.click={commands.run(:back_to_round(round))}>
+      "Back to round {round}"
+    </button>
   </div>
 }

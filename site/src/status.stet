@@ -1,6 +1,8 @@
 // Whose turn it is, and whether the roof is about to fall.
 import ./commands
+import ./controls
 import ./session
+import ./slip { Slip }
 import ./wording
 
 pub view Status() {
@@ -17,6 +19,7 @@ pub view Status() {
       <p id="warning" class={@tone}>{warning}</p>
     }
     <p id="prompt">{wording.prompt(session.night)}</p>
+    if controls.slipped_in is some(round) { <Slip round={round}/> }
     if session.lesson is none and session.night.turns.is_empty() and session.passed.is_empty() {
       <button class="primary small" on.click={commands.run(:open_lesson(:walk))}>"Start with a lesson"</button>
     }
