@@ -28,3 +28,8 @@ test "no lesson's idea names a tile" {
   idea = each(Lesson.all).idea()
   expect not grid.all_spots.any(spot => idea.contains(grid.name(spot)))
 }
+
+test "in the third lesson, the first mouthful turns four tiles red" {
+  warnings = play(Lesson.warning.start(), "C7xD7 wait").cave.warnings
+  expect names(grid.all_spots.filter(tile => warnings[tile] == :sagging)) == "C6 D6 C7 D7"
+}
