@@ -21,6 +21,8 @@ dialog { border-color: var(--edge); background: var(--panel) }
 
 /* On a phone everything is in one column, with the cave near the top. */
 .night {
+  --goal-height: 0px;
+  --brief-height: 0px;
   display: grid;
   gap: 10px;
   max-width: 760px;
@@ -31,9 +33,16 @@ dialog { border-color: var(--edge); background: var(--panel) }
   outline: none;
 }
 
+/* A lesson keeps its goal in sight over the cave, and its words take more room than the title did. */
+.night.lesson { --goal-height: 50px; --brief-height: 80px }
+
 .night h1 { margin: 0; font-size: 1.4rem; line-height: 1.15; text-align: center }
 
-.stage { position: relative; justify-self: center; width: min(100%, (100dvh - 12px) * 1300 / 1080) }
+.stage {
+  position: relative;
+  justify-self: center;
+  width: min(100%, (100dvh - 12px - var(--goal-height)) * 1300 / 1080);
+}
 
 /* A mouse loses its aim if it scrolls, so the cave leaves room for the scales under it. */
 @media (hover: hover) {
@@ -52,7 +61,7 @@ dialog { border-color: var(--edge); background: var(--panel) }
     gap: 12px 20px;
     place-content: center;
     max-width: none;
-    height: max(100dvh, 620px);
+    height: max(100dvh, 620px + var(--brief-height));
     padding: 16px;
   }
 
@@ -75,7 +84,7 @@ dialog { border-color: var(--edge); background: var(--panel) }
     --cave-width: min((100dvh - 32px) * 1300 / 1080, 100vw - 338px);
     grid-template-columns: var(--cave-width) 310px;
     column-gap: 12px;
-    height: max(100dvh, 660px);
+    height: max(100dvh, 660px + var(--brief-height));
     padding-inline: 8px;
   }
 }

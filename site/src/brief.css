@@ -14,4 +14,4 @@ p { margin: 0; line-height: 1.3 }
 
 #idea { grid-column: 1 / -1; font-size: 0.85rem }
 
-#goal { color: var(--rose); font-weight: 700 }
+#goal { color: var(--rose); font-weight: 700; scroll-margin-top: 10px }

@@ -60,11 +60,24 @@ pub fn run(action: Action) {
     :help => @open_dialog = :help
   }
 
-  // An aim from another cave would let a finger move with one tap.
-  if action is :open_lesson(_) | :leave_lesson { controls.aim_at(none) }
+  if action is :open_lesson(_) | :leave_lesson | :back_to_round(_) { look_afresh() }
 
   // Enter has to go to the cave next, and not to a button that was pressed earlier.
   if action is :step(_, _) | :next_elephant | :hint { Window.focus("cave") }
+  if action == :hint and session.lesson is not none {
+    Window.scroll_into_view("goal")
+    Window.scroll_into_view(if controls.slipped_in is none { "cave" } else { "state" })
+  }
+}
+
+fn look_afresh() {
+  // An aim from another position would let a finger move with one tap.
+  controls.aim_at(none)
+
+  // A phone may have been scrolled down to the toolbar.
+  Window.scroll_to("night")
+  Window.scroll_into_view("cave")
+  Window.focus("cave")
 }
 
 pub fn close_dialog() { @open_dialog = none }

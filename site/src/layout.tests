@@ -1,6 +1,6 @@
 // What can be seen at once, in windows of different shapes.
 import test_tabs { BrowserTab, css, open_blank_tab }
-import ./player { open_after, point }
+import ./player { choose_lesson, lead, open_after, open_page, point }
 
 with test_tabs
 
@@ -35,18 +35,57 @@ test "the cave fits any window, and is never narrower than on a small phone" {
 }
 
 // A finger's aim outlasts a scroll, but a mouse has to stay on its tile.
-test "a mouse can point at any tile and have all of the scales in sight" {
-  set_time_limit(120s)
-  tab = open_busy()
+fn expect_scales_in_sight(tab: BrowserTab, tile: Str) {
   for width in widths {
     for height in heights.filter(height => height >= 700 or (width >= 640 and height >= 400)) {
       tab.resize(width, height)
-      point(tab, "I4")
+      point(tab, tile)
       (cave, scales) = (tab.bounding_box(css("canvas")), tab.bounding_box(css(".scales")))
       notes = tab.bounding_box(css(".notes"))
       bottom = scales.y + scales.height
       top = if scales.x >= cave.x + cave.width { scales.y } else { cave.y }
       expect bottom - top <= F64(height) and bottom <= notes.y + notes.height
     }
+  }
+}
+
+test "a mouse can point at any tile and have all of the scales in sight" {
+  set_time_limit(120s)
+  expect_scales_in_sight(open_busy(), "I4")
+}
+
+test "so it can in a lesson, under a notice" {
+  set_time_limit(120s)
+  tab = open_page()
+  choose_lesson(tab, :roof)
+  lead(tab, "D8xC8")
+  expect_scales_in_sight(tab, "D7")
+}
+
+fn is_in_sight(tab: BrowserTab, selector: Str, height: Int) -> Bool {
+  box = tab.bounding_box(css(selector))
+  box.y.round() >= 0.0 and (box.y + box.height).round() <= F64(height)
+}
+
+test "on a phone, a lesson opens with its goal and its cave in sight, and a hint can be read" {
+  set_time_limit(120s)
+  (width, height) = each((320, 568), (390, 700), (568, 320), (667, 375), (844, 390))
+  tab = open_blank_tab()
+  tab.add_touch_screen()
+  tab.set_frame_rate(1)
+  tab.resize(width, height)
+  tab.visit("/")
+  choose_lesson(tab, :rival)
+  expect is_in_sight(tab, "#goal", height) and is_in_sight(tab, "canvas", height)
+  expect not tab.overflows_horizontally(css("html"))
+  tab.click("Hint")
+  expect is_in_sight(tab, "#goal", height) and is_in_sight(tab, "canvas", height)
+  lead(tab, "E6xD6")
+  tab.click("Hint")
+  expect is_in_sight(tab, ".slip", height)
+
+  // The goal and the cave fill the shortest screen by themselves.
+  if height > 320 {
+    expect is_in_sight(tab, "#goal", height) and is_in_sight(tab, "canvas", height)
   }
 }

@@ -14,7 +14,7 @@ pub view Status() {
     "wary"
   }
 
-  <div class="state" role="status">
+  <div id="state" class="state" role="status">
     if wording.warning(session.night) is some(warning) {
       <p id="warning" class={@tone}>{warning}</p>
     }
