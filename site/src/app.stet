@@ -26,7 +26,12 @@ fn press_shortcut(event: KeyEvent) {
 }
 
 view Page() {
-  <main id="night" class="night dark" class.lesson={session.lesson is not none} on.keydown={press_shortcut(event)}>
+  <main
+    id="night"
+    class="night dark"
+    class.lesson={session.lesson is not none}
+    on.keydown={press_shortcut(event)}
+  >
     if session.lesson is none { <header><h1>"Pillars of the Salt Cave"</h1></header> }
     <Scoreboard/>
     if session.lesson is some(lesson) { <Brief lesson={lesson}/> }

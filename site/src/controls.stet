@@ -84,7 +84,8 @@ pub fn move_aim(across: Int, down: Int) {
   @aim = grid.spot_at(x, y)
 }
 
-// Aims at the move that the strongest opponent would make, or in a lesson at one that keeps its goal in reach.
+// Aims at the move that the strongest opponent would make, or in a lesson at one that keeps its
+// goal in reach.
 pub fn suggest() {
   if not session.needs_a_person { return }
   move = if session.lesson is some(lesson) {

@@ -124,7 +124,9 @@ pub type Tint = plain | amber | red
 pub fn tint(tab: BrowserTab, tile: Str) -> Tint { tint_of(color(tab, tile, dx: 30.0, dy: 40.0)) }
 
 // The same for the leading elephant's tile, where its ring covers that spot.
-pub fn tint_over_leader(tab: BrowserTab, tile: Str) -> Tint { tint_of(color(tab, tile, dx: -41.0, dy: -41.0)) }
+pub fn tint_over_leader(tab: BrowserTab, tile: Str) -> Tint {
+  tint_of(color(tab, tile, dx: -41.0, dy: -41.0))
+}
 
 fn tint_of(seen: TestColor) -> Tint {
   if seen.r < 110 { :plain } else if seen.g > seen.r * 2 / 3 { :amber } else { :red }

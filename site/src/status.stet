@@ -21,7 +21,9 @@ pub view Status() {
     <p id="prompt">{wording.prompt(session.night)}</p>
     if controls.slipped_in is some(round) { <Slip round={round}/> }
     if session.lesson is none and session.night.turns.is_empty() and session.passed.is_empty() {
-      <button class="primary small" on.click={commands.run(:open_lesson(:walk))}>"Start with a lesson"</button>
+      <button class="primary small" on.click={commands.run(:open_lesson(:walk))}>
+        "Start with a lesson"
+      </button>
     }
   </div>
 }

@@ -7,7 +7,9 @@ import ./sound
 pub view Toolbar() {
   <div class="tools">
     <button class="ghost" on.click={run(:new_game)}><Icon name={icons.moon_star}/>"New"</button>
-    <button class="ghost" on.click={run(:lessons)}><Icon name={icons.graduation_cap}/>"Lessons"</button>
+    <button class="ghost" on.click={run(:lessons)}>
+      <Icon name={icons.graduation_cap}/>"Lessons"
+    </button>
     <button class="ghost" disabled={not session.can_undo} on.click={run(:undo)}>
       <Icon name={icons.undo_2}/>"Undo"
     </button>
