@@ -28,14 +28,62 @@ pub fn hint(goal: Goal, game: Game) -> Move? {
   claim if result is some(move) { game.after(move) is some(next) and can_be_met(goal, next) }
 
   moves = if game.mover() == :ochre { game.moves() } else { [tembo.choose(game)] }
-  for move in moves.sorted_by(move => -game.mouthful(move)) {
-    // Leaving out the moves that can't feed enough is what makes the search quick.
-    at_best = game.fed(:ochre) + game.mouthful(move) + most_to_eat(game.last_turn() - game.turn - 1)
-    if at_best < salt_needed(goal, game) { continue }
-    if game.after(move) is some(next) and is_in_reach(goal, next) { return move }
+  spec options = moves
+  richest_first = moves.sorted_by(move => -game.mouthful(move))
+  prove every move in options { richest_first.has(move) }
+  for tried, move in richest_first {
+    invariant every earlier in richest_first[..tried] {
+      not (game.after(earlier) is some(next) and can_be_met(goal, next))
+    }
+
+    if keeps_in_reach(goal, game, move) { return move }
+  }
+
+  prove every move: Move {
+    if (game.mover() == :ochre or move == tembo.choose(game)) and game.after(move) is some(next) {
+      not can_be_met(goal, next)
+    }
+  } by {
+    if (game.mover() == :ochre or move == tembo.choose(game)) and game.after(move) is not none {
+      prove options.has(move)
+      prove richest_first.has(move)
+    }
   }
 
   none
+}
+
+fn keeps_in_reach(goal: Goal, game: Game, move: Move) -> Bool {
+  claim result == (game.after(move) is some(next) and can_be_met(goal, next))
+
+  // Leaving out the moves that can't feed enough is what makes the search quick.
+  at_best = game.fed(:ochre) + game.mouthful(move) + most_to_eat(game.last_turn() - game.turn - 1)
+  prove if game.after(move) is some(next) and can_be_met(goal, next) {
+    could_feed_enough(goal, next)
+  } by {
+    if game.after(move) is some(next) { no_way_is_left_out(goal, next) }
+  }
+
+  at_best >= salt_needed(goal, game) and game.after(move) is some(next) and is_in_reach(goal, next)
+}
+
+// A goal can't be met unless rose salt on each of Ochre's turns would be enough.
+proof fn no_way_is_left_out(goal: Goal, game: Game) {
+  decreases game.last_turn() - game.turn
+  claim if can_be_met(goal, game) { could_feed_enough(goal, game) }
+
+  prove every move: Move {
+    if game.after(move) is some(next) and can_be_met(goal, next) { could_feed_enough(goal, game) }
+  } by {
+    if game.after(move) is some(next) { no_way_is_left_out(goal, next) }
+  }
+}
+
+spec fn could_feed_enough(goal: Goal, game: Game) -> Bool {
+  game.fed(:ochre) + (game.last_turn() - game.turn) / 2 * 6 >= match goal {
+    :eat(salt) => salt
+    :outfeed_slate => game.fed(:slate) + 1
+  }
 }
 
 // The most that Ochre could eat in the night's last turns. The very last is Slate's.
@@ -51,7 +99,14 @@ fn salt_needed(goal: Goal, game: Game) -> Int {
 
 // The last round at whose start the goal could still be met. It's none for as long as it still can.
 pub fn slipped_in(goal: Goal, night: Night) -> Int? {
-  claim if can_be_met(goal, night.game) { result is none }
+  claim if can_be_met(goal, night.game) {
+    result is none
+  } else {
+    result
+      == night.turns
+        .last_where(turn => turn.before.turn % 2 == 0 and can_be_met(goal, turn.before))?.before
+        .round()
+  }
 
   if is_in_reach(goal, night.game) { return none }
   last_chance = try night.turns.last_where(turn => {
@@ -59,4 +114,19 @@ pub fn slipped_in(goal: Goal, night: Night) -> Int? {
   })
 
   last_chance.before.round()
+}
+
+// Only a person's own move can lose a lesson. So if each of those is a hint, the goal is still in
+// reach when the night ends, and that means that it's met.
+pub proof fn hints_are_enough(night: Night) {
+  claim if night.kind is :lesson(lesson) and can_be_met(lesson.goal, night.game) {
+    if night.game.is_over() {
+      lesson.goal.is_met(night.game)
+    } else if not night.needs_a_person() and night.automatic_move() returns automatic {
+      automatic is some(move)
+        and if night.game.after(move) returns outcome {
+          outcome is some(next) and can_be_met(lesson.goal, next)
+        }
+    }
+  }
 }

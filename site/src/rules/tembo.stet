@@ -24,6 +24,10 @@ pub fn choose(game: Game) -> Move {
   }
 
   blocks = neighbors[game.elephants[herds.tembo].spot].filter(block => dares(game, block))
+  prove every block in 0..spot_count { blocks.has(block) == dares(game, block) } by {
+    grid.neighbors_are_adjacent(game.elephants[herds.tembo].spot, block)
+  }
+
   best = blocks.min_by(block => (-game.cave.terrain[block].salt, block)) else return :wait
   :dig(herds.tembo, best)
 }
