@@ -114,8 +114,9 @@ These must always hold:
 
 ## What's proved
 
-`stet prove` shows these for every position, in calls that return. They're about the rules, and stop
-short of the page: all that it paints and says is only tested. So is that a game can start at all.
+`stet prove` shows these for every position, in a game or a lesson, in calls that return.
+They're about the rules, and stop short of the page: all that it paints and says is only tested. So is
+that a game or a lesson can start at all.
 
 - **Each roof tile's load is assigned exactly once.** Every tile rests on the nearest rock, with ties
   settled as above. A rock's load is the number of tiles on it, and the loads add up to the number of
@@ -140,12 +141,21 @@ short of the page: all that it paints and says is only tested. So is that a game
 - **The scales' new loads come true.** For a dig that can be made, each pillar that they list gets the
   load that they give it, and is overloaded exactly if they say so. While no roof is marked, they list
   every pillar that the dig would overload. Their other figures are only tested.
-- **No elephant is counted as in danger on its herd's move in round 24, or after it.** That the right
+- **No elephant is counted as in danger on its herd's move in the last round, or after it.** That the right
   ones are counted before then is only tested, and so are the red dots and the names on the scales.
 - **A move feeds only the herd that makes it,** by the salt in the block that it digs, and the herd
   that's called the leader is the better fed.
 - **A saved game is replayed by the rules,** move by move, up to the first that isn't allowed.
   Setting up its cave, Undo, and that one tab doesn't overwrite another's moves are only tested.
+- **A lesson's hints are enough.** There's a hint exactly while the night goes on and some moves of
+  Asha's, with Tembo's answers, would meet the goal. After a hint, or any move that's made without the
+  player, the goal can still be met. Until it can't, no round is named as the one that it slipped away
+  in, and then it's the last that began with the goal in reach. That each lesson can be passed from its
+  start, and that its map and goal are the owner's, are only tested.
+- **Tembo follows his rule,** going by the names on the scales, and no move wakes or shifts a sleeper.
+- **No lesson changes the game set aside, and no change removes a tick.** A tick is added just when its
+  lesson's moves end the night with the goal met. Writing these to the browser, and that a tab that's
+  behind only catches up, are only tested.
 
 ## What's only tested
 
@@ -163,7 +173,11 @@ short of the page: all that it paints and says is only tested. So is that a game
   a move is acted out, the "!" and the rubble (site/src/warnings.tests).
 - Each level is picked on the page, in a position where all three answer differently, and gives its
   own answer. A hint is the Matriarch's.
-- Every cave starts stable, symmetrical and connected.
+- Random lessons are compared with the model too, and their hints with a search of every move. Each
+  lesson is played on the page badly, well and on hints alone (site/src/lesson_cases.tests, slip.tests),
+  and lessons are tried with reloads, two tabs and a tab that's behind (site/src/set_aside.tests).
+  Hint's speed was only measured by hand: under 0.2 seconds a press, in Chromium on a desktop.
+- Every game's cave starts stable, symmetrical and connected.
 - The opponent leaves a block that would shut its own herd in, and takes it if the pillar can bear
   it or if it would shut in the other herd. Each level outscores the one below in a few fixed games.
   In the last round of 200 random games, the Matriarch does as well as a search of every move.
@@ -184,18 +198,20 @@ tried with a screen reader.
 
 | In site/src | |
 |-|-|
-| rules/ | The game, the forecast and the opponent, with no vars or views. Start at roof.stet, cave.stet and game.stet. ways.stet is only for the proofs. |
+| rules/ | The game, the forecast, the opponent and the lessons, with no vars or views. Start at roof.stet, cave.stet and game.stet. coach.stet finds a lesson's hints, and kept.stet has every change to what's saved. ways.stet is only for the proofs. |
 | paint/ | The canvas. scene.stet paints a frame, and playback.stet times a turn's animation. |
-| session.stet, controls.stet, commands.stet | The saved game, what's aimed at, and the keys. |
+| session.stet, controls.stet, commands.stet | The saved game and lessons, what's aimed at, and the keys. |
 | The rest | The views, their words and the sound. |
 
 A saved game is just its cave and its moves, so changing a map or a rule changes the games that people
 have saved. A replay stops, without saying so, at the first move that's no longer allowed. night.tests
-keeps one saved game, so that a change to the made-up caves is noticed.
+keeps one saved game, so that a change to the made-up caves is noticed. The open lesson is saved the
+same way, with the ticks, under a key of its own.
 
 It uses Stet's look, icons, dialogs and shortcuts. These parts might have fitted, and were left:
 
 - **extra/undo** keeps copies in memory. Dropping moves from the saved list also works after a reload.
 - **Toasts** go away by the clock, and a warning has to stay until the roof falls.
+- **extra/data_table** is for rows to sort, filter or select. The lessons are seven buttons in a set order.
 - **Tooltips** belong to elements, and a tile isn't one. The scales describe it instead.
 - **extra/zoomable** takes the drags and arrow keys that the game uses, and the cave fits the screen.
