@@ -28,9 +28,7 @@ pub fn hint(goal: Goal, game: Game) -> Move? {
   claim if result is some(move) { game.after(move) is some(next) and can_be_met(goal, next) }
 
   moves = if game.mover() == :ochre { game.moves() } else { [tembo.choose(game)] }
-  spec options = moves
   richest_first = moves.sorted_by(move => -game.mouthful(move))
-  prove every move in options { richest_first.has(move) }
   for tried, move in richest_first {
     invariant every earlier in richest_first[..tried] {
       not (game.after(earlier) is some(next) and can_be_met(goal, next))
@@ -42,11 +40,6 @@ pub fn hint(goal: Goal, game: Game) -> Move? {
   prove every move: Move {
     if (game.mover() == :ochre or move == tembo.choose(game)) and game.after(move) is some(next) {
       not can_be_met(goal, next)
-    }
-  } by {
-    if (game.mover() == :ochre or move == tembo.choose(game)) and game.after(move) is not none {
-      prove options.has(move)
-      prove richest_first.has(move)
     }
   }
 
