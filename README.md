@@ -2,12 +2,19 @@
 
 Two elephant herds scrape salt from a cavern, eating the very pillars that hold up its roof. The
 better-fed herd after 24 rounds wins. Play against the computer at one of three levels, or against a
-friend on the same screen, in three drawn caves or a made-up one. Seven short lessons teach the game.
+friend on the same screen, in three drawn caves or a made-up one. Seven short lessons teach the game,
+and Ochre can be given a head start.
 
     stet run --watch    # serves it at http://127.0.0.1:8080
     stet release        # writes the site to site/dist
 
 It's written in Stet, whose pages are experimental. It has only been tried in Chromium.
+
+## Open question
+
+- **Should roof that cracks early in a head start turn red before round 1?** The ticket shows only a
+  crack made by the last extra move. Today every such mark stays amber until round 1, so that Slate gets
+  its move before the fall, and "The red roof falls after this move" is always true.
 
 ## Playing
 
@@ -73,6 +80,25 @@ The scales assume that nobody digs again before the roof falls. They leave out w
 falling, and what the night will end too soon for. The loads that they list are those at the end of
 the turn, once any red roof is down.
 
+## A head start
+
+**New** offers Ochre a head start of 3, 6 or 9 moves, in any cave and against anyone. It's None at first,
+and is remembered as the cave is. Lessons never have one.
+
+- Ochre makes those moves before round 1, with any of its elephants. Slate gets no turn between them, not
+  even a wait. Round 1 then begins with Ochre's move.
+- They have the usual scales, Hint and journal lines, and Undo takes back one at a time. The clock counts
+  them down, and the result says how many there were.
+- They crack pillars as usual, but bring no fall nearer, since Slate hasn't had its move. Whatever they
+  mark stays amber, turns red with Ochre's move in round 1, and falls with Slate's.
+- A head start survives a reload and a lesson, and tabs share it.
+
+These must always hold:
+
+- Ochre gets exactly the extra moves that were chosen, whatever is undone or reloaded, and each herd then
+  has its 24 rounds.
+- A game with no head start plays as it did before there were any, and so does one that was saved then.
+
 ## Lessons
 
 **Lessons**, or the L key, lists them, with a tick on each that has been passed. Choosing one starts it
@@ -96,7 +122,8 @@ afresh. While the game has no moves and no lesson has been passed, "Start with a
   block, and then to the left one.
 - The goal is judged when the night ends, after Slate's last turn. More salt than it asks for passes too.
   "Lesson passed" offers the next lesson, if there is one. "Not this time" names the last round at whose
-  start the goal could still be met, and offers to go back to that start.
+  start the goal could still be met, and offers to go back to that start. Where the goal is an amount of
+  salt, the result gives "9 of 12 salt" in place of the two scores.
 - **Hint** works on Asha's turn, within a second. It aims at a move after which the goal can still be met.
   If there's none, it aims at nothing, and names that round and offers to go back, until the position
   changes. Nothing else reveals early that a lesson is lost.
