@@ -36,11 +36,11 @@ test "lesson 1: the nearest salt isn't enough, and the walk is" {
   tab.click("Start with a lesson")
   expect text(tab, "#round") == "Round 1 of 3"
   lead(tab, "C8xB8 C8-E6 E6xE5")
-  expect verdict(tab) == failure("9 to 0", 1)
+  expect verdict(tab) == failure("9 of 12 salt", 1)
   tab.click("Back to round 1")
   expect hinted(tab) == "Open floor at E6"
   lead(tab, "C8-E6 E6xE5 E6xF6")
-  expect verdict(tab) == pass("12 to 0")
+  expect verdict(tab) == pass("12 of 12 salt")
   tab.click("Next lesson")
   expect text(tab, "#round, #title") == "Round 1 of 4 | What holds the roof"
   expect ticked(tab) == "Worth the walk"
@@ -53,13 +53,13 @@ test "lesson 2: the order matters, and its tick outlasts an undo, a failure, a n
   expect text(tab, "#gain, #loss, .cracks") == "+6 salt | 2 tiles closed | D7: 3 → 4 of 3, cracks"
   expect last_cost(tab, "D7") == "The roof would hold." and hinted(tab) == "Rose salt at D7"
   always(() => tab.count(css("#warning")) == 0, () => lead(tab, "D8xD7 D8xC8 D8-D6 D6xD5"))
-  expect verdict(tab) == pass("18 to 0")
+  expect verdict(tab) == pass("18 of 18 salt")
 
   tab.click("Undo")
   expect ticked(tab) == "What holds the roof"
   choose_lesson(tab, :roof)
   lead(tab, "D8xC8 D8xD7")
-  expect verdict(tab) == failure("12 to 0", 1) and ticked(tab) == "What holds the roof"
+  expect verdict(tab) == failure("12 of 18 salt", 1) and ticked(tab) == "What holds the roof"
   for control in ["New", "Enter the cave"] { tab.click(control) }
   expect score(tab) == "0 | Round 1 of 24 | 0" and ticked(tab) == "What holds the roof"
   tab.reload()
@@ -77,12 +77,12 @@ test "lesson 3: a warning leaves one move to get clear" {
   lead(tab, "C7xC6")
   point(tab, "D10")
   expect text(tab, "#tile, #detail") == "Asha | Backed out, and is resting."
-  expect verdict(tab) == failure("12 to 0", 2)
+  expect verdict(tab) == failure("12 of 15 salt", 2)
   tab.click("Back to round 2")
   expect score(tab) == "6 | Round 2 of 4 | 0" and text(tab, "#warning") == notice
   expect hinted(tab) == "Open floor at C5"
   lead(tab, "C7-C5 C5xC4 C5xB5")
-  expect verdict(tab) == pass("15 to 0")
+  expect verdict(tab) == pass("15 of 15 salt")
 }
 
 test "lesson 4: rubble shuts Asha in, unless she digs another way out" {
@@ -97,7 +97,7 @@ test "lesson 4: rubble shuts Asha in, unless she digs another way out" {
   for moves in ["E8xF8 E8xD8 E8-D8 D8xD7", "E8xD8 E8xF8 E8-C7 C7xD7"] {
     choose_lesson(tab, :way_out)
     lead(tab, moves)
-    expect verdict(tab) == pass("13 to 0")
+    expect verdict(tab) == pass("13 of 13 salt")
   }
 }
 
@@ -112,7 +112,7 @@ test "lesson 5: only a hint reveals that the wrong heap was cleared" {
   expect hinted(tab) == "" and tab.is_visible("It slipped away in round 2.")
   choose_lesson(tab, :rubble)
   lead(tab, "G6xG7 G6-E7 E7xE8 E7xE6")
-  expect verdict(tab) == pass("12 to 0")
+  expect verdict(tab) == pass("12 of 12 salt")
 }
 
 test "lesson 6: a fall with the last move costs nothing" {
@@ -128,7 +128,7 @@ test "lesson 6: a fall with the last move costs nothing" {
   expect text(tab, "#warning")
     == "The red roof falls after this move. No fall can cost Ochre anything now."
   lead(tab, "F5xF4")
-  expect verdict(tab) == pass("13 to 0") and text(tab, "li.ochre").contains("Asha backs out.")
+  expect verdict(tab) == pass("13 of 13 salt") and text(tab, "li.ochre").contains("Asha backs out.")
 }
 
 // The first sentence about each of Slate's turns, in order.

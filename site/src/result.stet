@@ -47,7 +47,11 @@ view LessonResult(lesson: Lesson, on.dismiss) {
   <h2>
     if @is_passed { "Lesson passed" } else { "Not this time" }
   </h2>
-  <FinalScore/>
+  if lesson.goal is :eat(salt) {
+    <p class="final"><b class="ochre">"{session.game.fed(:ochre)}"</b>" of {salt} salt"</p>
+  } else {
+    <FinalScore/>
+  }
   if coach.slipped_in(lesson.goal, session.night) is some(round) { <Slip round={round}/> }
   <div class="row">
     <button on.click={on.dismiss()}>"See the cave"</button>

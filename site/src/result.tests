@@ -83,11 +83,11 @@ test "a failed lesson offers the round that it slipped away in, and a passed one
   choose_lesson(tab, :walk)
   lead(tab, "C8-E6 E6xE5 E6-D6")
   expect verdict(tab)
-    == "Not this time | 6 to 0 | It slipped away in round 3. | Back to round 3 | See the cave"
+    == "Not this time | 6 of 12 salt | It slipped away in round 3. | Back to round 3 | See the cave"
   tab.click("Back to round 3")
   expect score(tab) == "6 | Round 3 of 3 | 0"
   lead(tab, "E6xF6")
-  expect verdict(tab) == "Lesson passed | 12 to 0 | See the cave | Next lesson"
+  expect verdict(tab) == "Lesson passed | 12 of 12 salt | See the cave | Next lesson"
 }
 
 test "a finished game's result comes back after a lesson's was dismissed" {
