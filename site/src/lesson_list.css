@@ -20,6 +20,10 @@ li:hover { border-color: var(--rose); background: #f7a8ba18 }
 li button { position: static; font-weight: 600 }
 li button::after { content: ""; position: absolute; inset: 0 }
 
+/* The focus ring goes round the whole row too, and a short window scrolls far enough to show it. */
+li button:focus-visible { outline: none; scroll-margin-block: 2.5rem }
+li:has(:focus-visible) { outline: 2px solid var(--rose); outline-offset: 1px }
+
 small { display: block; color: var(--dim) }
 
 .place { color: var(--rose); font: 700 1.3rem var(--font-heading); font-variant-numeric: lining-nums }
