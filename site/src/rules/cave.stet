@@ -3,8 +3,8 @@ import ./grid { Spot, all_spots, spot_count }
 import ./ground { Ground, Terrain }
 import ./roof { Loads, Supports }
 
-// A tile's roof moves one step along this list at the end of each turn, and then it falls. A round
-// is two turns, so each herd gets to move between the crack and the rubble.
+// A tile's roof moves one step along this list at the end of each turn of a round, and then it
+// falls. A round is two turns, so each herd gets to move between the crack and the rubble.
 pub type Warning = sound | cracked | sagging
 
 pub type Warnings = List<Warning> where it.size == spot_count
@@ -107,6 +107,19 @@ pub fn Cave.end_turn(edit self) {
   }
 
   @warnings = List.filled_by(spot_count, tile => @next_warning(tile))
+}
+
+// Cracks whatever is overloaded, and brings no fall nearer.
+pub fn Cave.crack(edit self) {
+  claim @terrain == old @terrain and @supports == old @supports and @loads == old @loads
+  claim every tile in 0..spot_count {
+    was = old @warnings[tile]
+    @warnings[tile] == if was == :sound and @is_too_heavy(tile) { :cracked } else { was }
+  }
+
+  @warnings = List.filled_by(spot_count, tile => {
+    if @is_warned(tile) { @warnings[tile] } else { @next_warning(tile) }
+  })
 }
 
 fn Cave.drop_sagging_roof(edit self) {

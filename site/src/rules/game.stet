@@ -14,6 +14,9 @@ pub const rounds_of_rest = 2
 
 pub type Rounds = Int where 1 <= it <= rounds_in_a_game
 
+// The extra moves that Ochre can be given before round 1.
+pub type HeadStart = Int where it is 0 | 3 | 6 | 9
+
 // A herd may wait only when it can do nothing else, except for Slate in a lesson.
 pub type Move = walk(elephant: ElephantId, to: Spot) | dig(elephant: ElephantId, block: Spot) | wait
 
@@ -29,7 +32,9 @@ pub fn Move.elephant(self) -> ElephantId? {
 pub type Game {
   pub readonly cave: Cave,
   pub readonly elephants: Elephants,
-  // The number of turns that have been played.
+  // The moves that Ochre has yet to make before round 1.
+  pub readonly head_start_left: Size,
+  // The number of turns that have been played since round 1 began.
   pub readonly turn: Int,
   // How long the night is, if it's a lesson.
   pub readonly lesson_rounds: Rounds?,
@@ -44,6 +49,8 @@ pub type Game {
     if @cave.is_too_heavy(tile) { @cave.is_warned(tile) }
   }
   claim 0 <= @turn <= (@lesson_rounds else rounds_in_a_game) * turns_per_round
+  // No round begins, and no roof turns red, until the head start is over.
+  claim if @head_start_left > 0 { @turn == 0 and not @cave.warnings.has(:sagging) }
   // Only a lesson has sleepers, and each is at its own place on the hillside.
   claim every id in 0..elephant_count {
     if @elephants[id].is_sleeper {
@@ -63,8 +70,14 @@ fn are_safe(terrain: Terrain, elephants: Elephants) -> Bool {
 
 // It's none unless the elephants have somewhere to stand and a way out, and no pillar starts out
 // overloaded. In a lesson, those that start on the hillside sleep there all night.
-pub fn Game.new(terrain: Terrain, starts: [Spot], lesson_rounds: Rounds? = none) -> Game? {
+pub fn Game.new(
+  terrain: Terrain,
+  starts: [Spot],
+  lesson_rounds: Rounds? = none,
+  head_start: HeadStart = 0,
+) -> Game? {
   claim if result is some(game) { game.cave.is_calm() and game.lesson_rounds == lesson_rounds }
+  claim if result is some(game) { game.head_start_left == head_start and game.turn == 0 }
 
   cave = Cave(terrain)
   elephants = try Elephants.of(starts.map(spot => {
@@ -79,7 +92,15 @@ pub fn Game.new(terrain: Terrain, starts: [Spot], lesson_rounds: Rounds? = none)
     grid.every_spot_is_listed(cave.supports[tile])
   }
 
-  Game { cave, elephants, turn: 0, lesson_rounds, ochre_fed: 0, slate_fed: 0 }
+  Game {
+    cave,
+    elephants,
+    head_start_left: head_start,
+    turn: 0,
+    lesson_rounds,
+    ochre_fed: 0,
+    slate_fed: 0,
+  }
 }
 
 pub fn Game.mover(self) -> Herd {
@@ -92,6 +113,8 @@ pub fn Game.mover(self) -> Herd {
 pub fn mover_after(turns: Int) -> Herd {
   if turns % turns_per_round == 0 { :ochre } else { :slate }
 }
+
+pub fn Game.is_in_head_start(self) -> Bool { @head_start_left > 0 }
 
 pub fn Game.rounds(self) -> Rounds { @lesson_rounds else rounds_in_a_game }
 
@@ -261,8 +284,12 @@ spec fn Game.left_by(self, move: Move, id: ElephantId) -> Elephant {
 pub fn Game.after(self, move: Move) -> Game? {
   claim (result is none) == not @allows(move)
   claim if result is some(next) {
-    next.turn == @turn + 1
-      and next.lesson_rounds == @lesson_rounds
+    (next.head_start_left, next.turn)
+      == if @head_start_left > 0 { (@head_start_left - 1, 0) } else { (0, @turn + 1) }
+  }
+
+  claim if result is some(next) {
+    next.lesson_rounds == @lesson_rounds
       and next.fed(@mover()) == @fed(@mover()) + @mouthful(move)
       and next.fed(@mover().rival()) == @fed(@mover().rival())
   }
@@ -291,11 +318,18 @@ pub fn Game.after(self, move: Move) -> Game? {
 
   prove every id in 0..elephant_count { elephants[id] == @left_by(move, id) }
   prove are_safe(cave.terrain, elephants)
-  cave.end_turn()
+
+  // Slate has no move in a head start, so a mark's round of warning can't begin until that's over.
+  if @is_in_head_start() { cave.crack() } else { cave.end_turn() }
+  (head_start_left, turn) = if @is_in_head_start() {
+    (@head_start_left - 1, 0)
+  } else {
+    (0, @turn + 1)
+  }
 
   // Rubble can only have fallen if there was a warning.
   prove if @cave.is_calm() { ways.is_dug_from(cave.terrain, @cave.terrain) }
-  if not @cave.is_calm() { back_out(cave.terrain, edit elephants, @turn + 1) }
+  if not @cave.is_calm() { back_out(cave.terrain, edit elephants, turn) }
   prove are_safe(cave.terrain, elephants)
   prove every id in 0..elephant_count { leads_to_daylight(cave.terrain, elephants[id].spot) } by {
     if @cave.is_calm() { no_move_shuts_in(self, move, cave.terrain, id) }
@@ -305,7 +339,8 @@ pub fn Game.after(self, move: Move) -> Game? {
   Game {
     cave,
     elephants,
-    turn: @turn + 1,
+    head_start_left,
+    turn,
     lesson_rounds: @lesson_rounds,
     ochre_fed: @ochre_fed + (if @mover() == :ochre { @mouthful(move) } else { 0 }),
     slate_fed: @slate_fed + (if @mover() == :slate { @mouthful(move) } else { 0 }),
@@ -365,14 +400,16 @@ pub proof fn each_herd_is_warned(game: Game, first: Move, second: Move, tile: Sp
 }
 
 // A warning is never missing or idle. Every tile on an overloaded pillar is marked, and each move
-// takes a mark one stage on, whatever the move is.
+// of a round takes a mark one stage on, whatever the move is. In a head start it stays amber.
 pub proof fn overloaded_roof_falls(game: Game, move: Move, tile: Spot) {
   claim if game.after(move) is some(next) {
     cave = next.cave
     (if cave.terrain[tile].has_roof() and cave.is_overloaded(cave.supports[tile]) {
       cave.is_warned(tile)
     })
-      and (if game.cave.warnings[tile] == :cracked { cave.warnings[tile] == :sagging })
+      and (if game.cave.warnings[tile] == :cracked {
+        cave.warnings[tile] == if game.head_start_left > 0 { :cracked } else { :sagging }
+      })
       and (if game.cave.warnings[tile] == :sagging { cave.terrain[tile] == :rubble })
   }
 }
@@ -385,11 +422,13 @@ pub proof fn marks_have_a_cause(game: Game, move: Move, tile: Spot) {
 }
 
 // Only the end of the night stops a mark. Until then there's always a move, and the second one
-// brings the roof down.
+// that's part of a round brings the roof down.
 pub proof fn marks_fall_unless_the_night_ends(game: Game, first: Move, second: Move, tile: Spot) {
   claim if game.cave.warnings[tile] == :cracked and game.after(first) is some(middle) {
     middle.cave.terrain[tile] != :rubble
-      and if middle.after(second) is some(last) { last.cave.terrain[tile] == :rubble }
+      and if middle.after(second) is some(last) {
+        (last.cave.terrain[tile] == :rubble) == (game.head_start_left == 0)
+      }
   }
 }
 

@@ -109,6 +109,41 @@ test "a game can't start with an elephant shut in" {
   expect Game(terrain, "E5 B6 B9 F1 K6 K9".words().list().map(at)) is none
 }
 
+fn ahead() -> Game { game_in(hall(), "E5 B6 B9 F2 K6 K9", head_start: 3) }
+
+test "Ochre makes its head start and then the first move of round 1, with no turn for Slate" {
+  var game = ahead()
+  for (written, left) in [("B6xA6", 3), ("B9-B8", 2), ("E5-E6", 1), ("B8-B9", 0)] {
+    expect game.head_start_left == left and game.round() == 1
+    expect not is_allowed(game, "K6xL6") and not is_allowed(game, "wait")
+    game = play(game, written)
+  }
+
+  expect game.mover() == :slate and play(game, "K6xL6").round() == 2
+}
+
+test "roof that cracks early in a head start doesn't fall until Slate has had its move" {
+  var game = ahead()
+  for (written, warning) in [
+    ("E5xF5", Warning.cracked),
+    ("B9-B8", Warning.cracked),
+    ("B8-B9", Warning.cracked),
+    ("E5-D6", Warning.sagging),
+  ] {
+    game = play(game, written)
+    expect (game.cave.terrain[at("F4")], game.cave.warnings[at("F4")]) == (:white_salt, warning)
+  }
+
+  game = play(game, "K6xL6")
+  expect game.cave.terrain[at("F4")] == :rubble and places(game) == "D6 B6 B9 I10 K6 K9"
+}
+
+test "the night ends in a head start if that eats the last salt" {
+  var terrain = hall().map(tile => if tile.is_pillar() { Ground.floor } else { tile })
+  terrain[at("A6")] = :gray_salt
+  expect play(game_in(terrain, "E5 B6 B9 F2 K6 K9", head_start: 3), "B6xA6").is_over()
+}
+
 fn lesson() -> Game { game_in(hall(), "E5 C10 B10 K6 J10 K10", lesson_rounds: 2) }
 
 test "a lesson ends after its own number of rounds" {

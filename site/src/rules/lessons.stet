@@ -122,7 +122,7 @@ fn Lesson.chamber(self) -> Str {
 }
 
 pub fn Lesson.start(self) -> Game {
-  claim result.lesson_rounds == @rounds
+  claim result.lesson_rounds == @rounds and result.head_start_left == 0 and result.turn == 0
 
   walled = @chamber().lines().map(line => "#{line}#").join("")
   drawing = "#".repeat(4 * columns) + walled + "~".repeat(columns)

@@ -1,6 +1,6 @@
 // The caves that can be played. The drawn ones are named for the elephant caves of Mount Elgon.
 import json { Json }
-import ./game { Game }
+import ./game { Game, HeadStart }
 import ./grid { Spot, mirrored }
 import ./ground { Terrain }
 import ./wild
@@ -58,8 +58,8 @@ const ngwarisha = """
   """
 
 // A new game. Only an unmapped cave depends on the seed.
-pub fn start(site: Site, seed: Int) -> Game {
-  claim result.lesson_rounds is none
+pub fn start(site: Site, seed: Int, head_start: HeadStart = 0) -> Game {
+  claim result.lesson_rounds is none and result.head_start_left == head_start and result.turn == 0
 
   (terrain, ochre_starts) = match site {
     :kitum => drawn(kitum, ["D5", "B6", "D8"])
@@ -68,7 +68,7 @@ pub fn start(site: Site, seed: Int) -> Game {
     :unmapped => wild.generate(seed)
   }
 
-  Game(terrain, ochre_starts + ochre_starts.map(mirrored)) else panic("{site.label} can't stand")
+  Game(terrain, ochre_starts + ochre_starts.map(mirrored), head_start: head_start) else panic("{site.label} can't stand")
 }
 
 fn drawn(drawing: Str, starts: [Str]) -> (Terrain, List<Spot>) {

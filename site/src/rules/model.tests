@@ -2,7 +2,7 @@
 // each turn and shares no logic with the game.
 import random { Rng }
 import ./forecast { Forecast }
-import ./game { Game, Move }
+import ./game { Game, HeadStart, Move }
 import ./grid { Spot }
 import ./ground { Ground }
 import ./herds { ElephantId }
@@ -16,6 +16,7 @@ pub type Model {
   places: List<Int>,
   wakes: List<Int> = [0, 0, 0, 0, 0, 0],
   fed: List<Int> = [0, 0],
+  // Round 1 begins with turn 0, so a head start's turns are below that.
   turn: Int = 0,
   // These differ in a lesson.
   turns_in_all: Int = 48,
@@ -58,10 +59,14 @@ fn Model.spread(self, take from: List<Int>, steps: Int, avoid: [Int]) -> List<In
 // The hillside, and all the floor that leads to it.
 fn Model.daylit(self) -> List<Int> { @spread(tiles[140..], 154, []) }
 
+fn herd_to_move(turn: Int) -> Int {
+  if turn < 0 { 0 } else { turn % 2 }
+}
+
 fn Model.moves(self) -> List<Move> {
   var moves = List<Move>()
   for id in 0..6 {
-    if id / 3 != @turn % 2 or @wakes[id] > @turn or @sleepers.has(id) { continue }
+    if id / 3 != herd_to_move(@turn) or @wakes[id] > max(@turn, 0) or @sleepers.has(id) { continue }
     for tile in beside(@places[id]) {
       if @ground[tile].salt > 0 or @ground[tile] == :rubble { moves.push(:dig(id, tile)) }
     }
@@ -76,7 +81,7 @@ fn Model.moves(self) -> List<Move> {
 pub fn Model.play(edit self, move: Move) {
   if move is :walk(id, tile) { @places[id] = tile }
   if move is :dig(_, tile) {
-    @fed[@turn % 2] += @ground[tile].salt
+    @fed[herd_to_move(@turn)] += @ground[tile].salt
     @ground[tile] = :floor
   }
 
@@ -96,16 +101,27 @@ pub fn Model.play(edit self, move: Move) {
     }
   }
 
+  // A new crack falls as soon as each herd has had a move.
+  var falls_on = @turn, movers = Set<Int>()
+  while movers.size < 2 {
+    movers.add(herd_to_move(falls_on))
+    falls_on += 1
+  }
+
   supports = @supports()
   for tile, rock in supports {
     if rock < 0 or @due.has(tile) { continue }
-    if supports.count(other => other == rock) > @ground[rock].strength { @due[tile] = @turn + 2 }
+    if supports.count(other => other == rock) > @ground[rock].strength { @due[tile] = falls_on }
   }
 }
 
 // A model of a game that has just begun.
 pub fn model_of(game: Game) -> Model {
-  Model { ground: game.cave.terrain, places: game.elephants.map(elephant => Int(elephant.spot)) }
+  Model {
+    ground: game.cave.terrain,
+    places: game.elephants.map(elephant => Int(elephant.spot)),
+    turn: -game.head_start_left,
+  }
 }
 
 pub fn model_of_lesson(lesson: Lesson) -> Model {
@@ -154,6 +170,40 @@ test "whole games agree with the model, move for move" {
   }
 
   expect games_with_rubble == 16 and retreats >= 16
+}
+
+// Each cave with each head start, by turns.
+pub fn start_ahead(seed: Int) -> Game {
+  maps.start(Site.all[seed % 4], seed, head_start: HeadStart(3 + seed % 3 * 3))
+}
+
+test "so do games with a head start, in which Ochre has just that many more turns than Slate's 24" {
+  set_time_limit(120s)
+  var early_cracks = 0, dawns = 0
+  for seed in 0..12 {
+    var rng = random.new(seed)
+    var game = start_ahead(seed), turns = [0, 0]
+    var model = model_of(game)
+    while not game.is_over() {
+      expect Set.of(game.moves()) == Set.of(model.moves())
+      if model.turn < 0 and not model.due.is_empty() { early_cracks += 1 }
+      turns[Int(game.mover())] += 1
+      move = reckless_move(game, edit rng)
+      game = game.after(move) else panic("a listed move is allowed")
+      model.play(move)
+      expect_same(game, model)
+      expect tiles.all(
+        tile => (game.cave.warnings[tile] == :sagging) == (model.due.get(tile) == model.turn + 1)
+      )
+    }
+
+    if game.cave.salt_left() > 0 {
+      expect turns == [27 + seed % 3 * 3, 24]
+      dawns += 1
+    }
+  }
+
+  expect early_cracks >= 20 and dawns >= 10
 }
 
 // How things end if both herds stand still after `move`, until the roof is quiet or the night ends.

@@ -1,5 +1,5 @@
 // Helpers for writing positions in tests.
-import ./game { Game, Move, Rounds }
+import ./game { Game, HeadStart, Move, Rounds }
 import ./grid { Spot }
 import ./ground { Terrain }
 import ./lessons { Lesson }
@@ -40,8 +40,8 @@ pub fn bare_hall() -> Terrain {
 }
 
 // A game with the six elephants on these tiles, the ochre herd's first.
-pub fn game_in(terrain: Terrain, starts: Str, lesson_rounds: Rounds? = none) -> Game {
-  Game(terrain, starts.words().list().map(at), lesson_rounds: lesson_rounds)
+pub fn game_in(terrain: Terrain, starts: Str, lesson_rounds: Rounds? = none, head_start: HeadStart = 0) -> Game {
+  Game(terrain, starts.words().list().map(at), lesson_rounds: lesson_rounds, head_start: head_start)
     else panic("a game can't start like that")
 }
 
