@@ -3,10 +3,10 @@ import random { Rng }
 import test_tabs
 import ./player { alarms, open_saved, red_dots }
 import ./rules/forecast
-import ./rules/game { Game, Move }
+import ./rules/game { Game, HeadStart, Move }
 import ./rules/herds { ElephantId }
 import ./rules/maps { Site }
-import ./rules/model { Model, model_of, reckless_move }
+import ./rules/model { Model, model_of, reckless_move, start_ahead }
 import ./rules/night { Night, Record, Setup }
 import ./rules/sketch { names }
 import ./wording
@@ -95,7 +95,8 @@ fn nearly_bare(game: Game, edit rng: Rng) -> Game {
     if terrain[tile].is_pillar() and steps > 2 { terrain[tile] = :bedrock }
   }
 
-  Game(terrain, game.elephants.map(it => it.spot)) else panic("bedrock carries what salt did")
+  Game(terrain, game.elephants.map(it => it.spot), head_start: HeadStart(game.head_start_left))
+    else panic("bedrock carries what salt did")
 }
 
 test "so they do when a fall will crush the last salt, and end the night early" {
@@ -111,6 +112,22 @@ test "so they do when a fall will crush the last salt, and end the night early" 
   }
 
   expect harmless >= 20
+}
+
+test "so they do in a head start, with plenty of salt or hardly any" {
+  set_time_limit(120s)
+  var harmless = 0, harmful = 0
+  for seed in 0..60 {
+    var rng = random.new(seed)
+    game = if seed < 12 { start_ahead(seed) } else { nearly_bare(start_ahead(seed), edit rng) }
+    for position in ending(game, 0, edit rng).filter(it => it.game.is_in_head_start()) {
+      expect_true_words(position)
+      if position.has_a_harmless_mark() { harmless += 1 }
+      if not position.model.in_danger_after(:wait).is_empty() { harmful += 1 }
+    }
+  }
+
+  expect harmless >= 5 and harmful >= 20
 }
 
 test "in the last rounds, the alarms and the red dots show just who is in danger" with test_tabs {

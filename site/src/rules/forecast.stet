@@ -142,8 +142,10 @@ fn at_end_of_turn(take cave: Cave) -> Cave {
   cave
 }
 
-// The ground once everything has fallen that has time to before the night ends.
+// The ground once everything has fallen that has time to before the night ends. What a head start
+// cracks is already amber when round 1 begins.
 fn settled(take cave: Cave, game: Game) -> Terrain {
+  if game.is_in_head_start() { cave.crack() }
   for _ in game.turn..game.last_turn() {
     cave.end_turn()
     if cave.is_calm() or cave.salt_left() == 0 { break }
@@ -155,6 +157,7 @@ fn settled(take cave: Cave, game: Game) -> Terrain {
 // The ground when `herd` makes its last move, or as it is now if the herd has none after this turn.
 // That move comes early if a fall crushes the last salt.
 fn settled_by_last_move(take cave: Cave, game: Game, herd: Herd) -> Terrain {
+  if game.is_in_head_start() { cave.crack() }
   var ground = cave.terrain
   for played in game.turn + 1..game.last_turn() {
     cave.end_turn()

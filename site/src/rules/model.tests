@@ -232,7 +232,8 @@ pub fn Model.in_danger_after(self, move: Move) -> List<ElephantId> {
   turns_in_the_night = if end.ground.any(it => it.salt > 0) { @turns_in_all } else { end.turn }
   herds.everyone.filter(id => {
     backs_out_at = end.wakes[id] - 4
-    backs_out_at > @turn and any turn in backs_out_at..turns_in_the_night { turn % 2 == id / 3 }
+    backs_out_at > max(@turn, 0)
+      and any turn in backs_out_at..turns_in_the_night { turn % 2 == id / 3 }
   })
 }
 
@@ -321,6 +322,39 @@ test "the scales and the alarms foretell what the model then does" {
   }
 
   expect beside_doomed_elephants >= 30 and beside_doomed_salt >= 30
+}
+
+test "so they do in a head start, where cracks from several moves fall together" {
+  set_time_limit(120s)
+  var second_cracks = 0
+  for seed in 0..48 {
+    var rng = random.new(seed)
+    var game = start_ahead(seed)
+    var model = model_of(game)
+    while model.turn < 2 {
+      spared = model.left_alone_after(:wait)
+      expect forecast.in_danger(game) == model.in_danger_after(:wait)
+      expect forecast.will_amber_fall(game) == game.cave.warnings.has(:cracked)
+      daylit = spared.daylit()
+      expect ints(forecast.unsafe_floor(game))
+        == tiles.filter(tile => model.ground[tile] == :floor and not daylit.has(tile))
+      for move in game.moves() {
+        if move is :dig(_, block) and forecast.weigh(game, block) is some(seen) {
+          expect_blame(seen, model, spared)
+          expect_strains(seen, model)
+          if model.turn < 0 and not model.due.is_empty() and not seen.cracks().is_empty() {
+            second_cracks += 1
+          }
+        }
+      }
+
+      move = reckless_move(game, edit rng)
+      game = game.after(move) else panic("a listed move is allowed")
+      model.play(move)
+    }
+  }
+
+  expect second_cracks >= 100
 }
 
 test "a lesson's moves, roof, scales and alarms agree with the model too" {
