@@ -3,6 +3,7 @@
 import json { Json }
 import random
 import ./game { Game, Move }
+import ./herds { Herd }
 import ./prospects
 
 // `depth` is how many turns it looks ahead, and `whim` is the most salt that it may misjudge by.
@@ -34,8 +35,8 @@ pub fn choose(game: Game, level: Level) -> Trial? {
   var best: Trial? = none
   for trial in shortlist(game, first_breadth) {
     to_beat = best?.worth else -unbounded
-    worth =
-      follow_up(trial, level.depth - 1, to_beat - level.whim, unbounded) + level.whim * rng.float()
+    worth = follow_up(trial, game.mover(), level.depth - 1, to_beat - level.whim, unbounded)
+      + level.whim * rng.float()
     if best is none or worth > to_beat { best = Trial { ..trial, worth } }
   }
 
@@ -63,13 +64,24 @@ fn shortlist(game: Game, breadth: Size) -> List<Trial> {
   trials
 }
 
-// What a move is worth after `depth` more turns of good play. This is alpha-beta search, so an
-// answer outside `floor` and `ceiling` is only a bound.
-fn follow_up(trial: Trial, depth: Int, floor: F64, ceiling: F64) -> F64 {
+// What a move of `herd`'s is worth to it after `depth` more turns of good play. This is alpha-beta
+// search, so an answer outside `floor` and `ceiling` is only a bound.
+fn follow_up(trial: Trial, herd: Herd, depth: Int, floor: F64, ceiling: F64) -> F64 {
   if depth == 0 or trial.outcome.is_over() { return trial.worth }
+
+  // After a move of a head start, the next is the same herd's.
+  if trial.outcome.mover() == herd {
+    var best = floor
+    for next in shortlist(trial.outcome, later_breadth) {
+      best = max(best, follow_up(next, herd, depth - 1, best, ceiling))
+    }
+
+    return best
+  }
+
   var worst = ceiling
   for reply in shortlist(trial.outcome, later_breadth) {
-    worst = min(worst, -follow_up(reply, depth - 1, -worst, -floor))
+    worst = min(worst, -follow_up(reply, herd.rival(), depth - 1, -worst, -floor))
     if worst <= floor { break }
   }
 

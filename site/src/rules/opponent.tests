@@ -110,3 +110,22 @@ test "in the last round, the Matriarch's move is the best that there is" {
 
   expect with_marks >= 100
 }
+
+// What Ochre can count on after `depth` more turns, trying all of each shortlist.
+fn worth_to_ochre(game: Game, depth: Int) -> F64 {
+  if depth == 0 { return prospects.appraise(game, :ochre) }
+  worths = shortlist(game, later_breadth).map(next => worth_to_ochre(next.outcome, depth - 1))
+  (if game.mover() == :ochre { worths.max() } else { worths.min() }) else panic("there's a move")
+}
+
+test "in a head start, the Matriarch plans on the moves that each herd really gets" {
+  set_time_limit(120s)
+  var game = maps.start(each(Site.all), 3, head_start: 6)
+  while game.mover() == :ochre {
+    trial = choose(game, :matriarch) else panic("the game is over")
+    worths = shortlist(game, first_breadth).map(it => worth_to_ochre(it.outcome, 3))
+    planned = worth_to_ochre(trial.outcome, 3)
+    expect (trial.worth - planned).abs() < 1e-6 and worths.all(worth => worth < planned + 1e-6)
+    game = trial.outcome
+  }
+}
