@@ -1,6 +1,7 @@
 // What can be seen at once, in windows of different shapes.
 import test_tabs { BrowserTab, css, open_blank_tab }
 import ./player { choose_lesson, lead, open_after, open_page, point }
+import ./rules/night { Setup }
 
 with test_tabs
 
@@ -88,4 +89,15 @@ test "on a phone, a lesson opens with its goal and its cave in sight, and a hint
   if height > 320 {
     expect is_in_sight(tab, "#goal", height) and is_in_sight(tab, "canvas", height)
   }
+}
+
+test "a head start's clock fits beside the scores, and the cave doesn't jump when round 1 begins" {
+  tab = open_after("B6xC6 D8xD7", setup: Setup { computer: :matriarch, head_start: 3 })
+  (width, height) = each((320, 568), (640, 400), (1280, 800))
+  tab.resize(width, height)
+  expect not tab.overflows_horizontally(css(".scores"))
+  (scores, cave) = (tab.bounding_box(css(".scores")), tab.bounding_box(css("canvas")))
+  for key in ["right", "enter"] { tab.press(key) }
+  expect tab.is_visible("Round 1 of 24")
+  expect tab.bounding_box(css(".scores")) == scores and tab.bounding_box(css("canvas")) == cave
 }

@@ -20,6 +20,13 @@ small { display: block; color: var(--dim); font-weight: 400; line-height: 1.3 }
 
 p { margin: 0; color: var(--amber) }
 
+.head-start { display: flex; flex-wrap: wrap; column-gap: 6px }
+.head-start label { flex: 1 0 auto; gap: 6px; padding-inline: 7px }
+
+@media (max-width: 480px) {
+  .head-start label { flex-basis: 40% }
+}
+
 @media (max-width: 440px) {
   fieldset { grid-template-columns: 1fr; gap: 4px }
   label { padding: 4px 10px }

@@ -1,16 +1,20 @@
-// Asks for a cave and an opponent.
+// Asks for a cave, an opponent and a head start.
 import widgets/dialog
+import ./rules/game { HeadStart, head_starts }
 import ./rules/maps { Site }
 import ./rules/night { Setup }
 import ./rules/opponent { Level }
 import ./session
+import ./wording
 
 pub view NewGame(on.close) {
   var site = session.own_setup.site
   var computer: Level? = session.own_setup.computer
+  var head_start: HeadStart = session.own_setup.head_start
 
   fn begin() {
-    session.start(Setup { site: @site, seed: u32(Random.below(1_000_000)), computer: @computer })
+    seed = u32(Random.below(1_000_000))
+    session.start(Setup { site: @site, seed, computer: @computer, head_start: @head_start })
     on.close()
   }
 
@@ -48,6 +52,17 @@ pub view NewGame(on.close) {
           on.choose={@computer = none}
         />
       </fieldset>
+      <fieldset class="head-start">
+        <legend>"Head start for Ochre"</legend>
+        for moves in head_starts {
+          <Choice
+            group="head-start"
+            title={if moves == 0 { "None" } else { wording.moves(moves) }}
+            is_chosen={@head_start == moves}
+            on.choose={@head_start = moves}
+          />
+        }
+      </fieldset>
       if session.own_night.undone() is not none and not session.own_night.game.is_over() {
         <p>"This ends the game that you're playing."</p>
       }
@@ -59,7 +74,7 @@ pub view NewGame(on.close) {
   </dialog.Dialog>
 }
 
-view Choice(group: Literal, title: Str, blurb: Str, is_chosen: Bool, on.choose) {
+view Choice(group: Literal, title: Str, is_chosen: Bool, blurb: Str? = none, on.choose) {
   <label>
     <input
       type="radio"
@@ -68,6 +83,9 @@ view Choice(group: Literal, title: Str, blurb: Str, is_chosen: Bool, on.choose) 
       checked={is_chosen}
       on.change={on.choose()}
     />
-    <span><b>{title}</b><small>{blurb}</small></span>
+    <span>
+      <b>{title}</b>
+      if blurb is some(words) { <small>{words}</small> }
+    </span>
   </label>
 }

@@ -34,6 +34,9 @@ view GameResult(on.dismiss) {
     <p id="outcome">{story.outcome(session.game.leader())}</p>
   }
   <FinalScore/>
+  if session.own_setup.head_start > 0 {
+    <p>"Ochre had a head start of {session.own_setup.head_start} moves."</p>
+  }
   <p>{story.summary(session.night)}</p>
   <div class="row">
     <button on.click={on.dismiss()}>"See the cave"</button>

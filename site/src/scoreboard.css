@@ -33,6 +33,11 @@ span { font-size: 0.8rem; white-space: nowrap }
 
 .clock { display: grid; justify-items: center; gap: 2px; padding-bottom: 8px; color: var(--dim) }
 
+/* A head start's words take two lines, and the moon's place, so that the scores keep their size. */
+.early { align-self: center; padding: 0; color: var(--ochre) }
+.early .sky { display: none }
+.early span { width: 6.2em; font-weight: 600; text-align: center; white-space: normal; text-wrap: balance }
+
 /* The moon crosses this arc as the night goes by. */
 .sky {
   position: relative;

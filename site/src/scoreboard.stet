@@ -1,15 +1,16 @@
 // How well fed each herd is, and how much of the night is left.
 import ./rules/herds { Herd }
 import ./session
+import ./wording
 
 pub view Scoreboard() {
   <section class="scores" aria-label="Score">
     <Tally herd={:ochre}/>
-    <div class="clock">
+    <div class="clock" class.early={session.game.is_in_head_start()}>
       <div class="sky" aria-hidden="true">
         <i style.rotate="{session.game.turn * 140 / session.game.last_turn() - 70}deg"></i>
       </div>
-      <span id="round">"Round {session.game.round()} of {session.game.rounds()}"</span>
+      <span id="round">{wording.clock(session.game)}</span>
     </div>
     <Tally herd={:slate}/>
   </section>

@@ -12,7 +12,7 @@ pub data Entry { key turn: Int, herd: Herd, text: Text }
 pub fn entries(night: Night) -> List<Entry> {
   var told = List<Entry>()
   var last_reason: Text? = none
-  for turn in night.turns {
+  for index, turn in night.turns {
     herd = turn.before.mover()
     reason = if night.kind.is_played_by_hand(herd) { none } else { passed_up(turn) }
 
@@ -20,11 +20,7 @@ pub fn entries(night: Night) -> List<Entry> {
     news = if reason == last_reason { none } else { reason }
     if reason is not none { last_reason = reason }
     sentences = [some(deed(turn)), news, collapse(turn), retreat(turn), cracking(turn)]
-    told.push(Entry {
-      turn: turn.before.turn,
-      herd,
-      text: sentences.filter_map(it => it).join(" "),
-    })
+    told.push(Entry { turn: index, herd, text: sentences.filter_map(it => it).join(" ") })
   }
 
   told.reversed()

@@ -15,6 +15,13 @@ pub fn elephants(ids: [ElephantId]) -> Text { listed(ids.map(id => "{herds.name(
 
 pub fn tiles(spots: [Spot]) -> Text { listed(spots.map(grid.name)) }
 
+pub fn moves(count: Int) -> Text { count.with_noun("move", "moves") }
+
+pub fn clock(game: Game) -> Text {
+  if game.is_in_head_start() { return "Head start: {moves(game.head_start_left)} left" }
+  "Round {game.round()} of {game.rounds()}"
+}
+
 pub fn prompt(night: Night) -> Text {
   game = night.game
   mover = game.mover().label

@@ -17,6 +17,8 @@ pub type Rounds = Int where 1 <= it <= rounds_in_a_game
 // The extra moves that Ochre can be given before round 1.
 pub type HeadStart = Int where it is 0 | 3 | 6 | 9
 
+pub const head_starts: List<HeadStart> = [0, 3, 6, 9]
+
 // A herd may wait only when it can do nothing else, except for Slate in a lesson.
 pub type Move = walk(elephant: ElephantId, to: Spot) | dig(elephant: ElephantId, block: Spot) | wait
 

@@ -68,7 +68,8 @@ pub fn start(site: Site, seed: Int, head_start: HeadStart = 0) -> Game {
     :unmapped => wild.generate(seed)
   }
 
-  Game(terrain, ochre_starts + ochre_starts.map(mirrored), head_start: head_start) else panic("{site.label} can't stand")
+  Game(terrain, ochre_starts + ochre_starts.map(mirrored), head_start: head_start)
+    else panic("{site.label} can't stand")
 }
 
 fn drawn(drawing: Str, starts: [Str]) -> (Terrain, List<Spot>) {

@@ -1,7 +1,7 @@
 // A game from its start. Only the moves are saved, and every position is worked out from them, so
 // nothing that's saved can break the rules.
 import json { Json }
-import ./game { Game, Move }
+import ./game { Game, HeadStart, Move }
 import ./grid { Spot, all_spots }
 import ./herds { ElephantId, Herd }
 import ./lessons { Lesson }
@@ -10,7 +10,12 @@ import ./opponent { Level }
 import ./tembo
 
 // `computer` plays the slate herd. If it's none, two people share the screen.
-pub data Setup is Json { site: Site = :kitum, seed: u32 = 0, computer: Level? = :calf }
+pub data Setup is Json {
+  site: Site = :kitum,
+  seed: u32 = 0,
+  computer: Level? = :calf,
+  head_start: HeadStart = 0,
+}
 
 pub data Record is Json { setup: Setup = Setup {}, moves: List<Move> = [] }
 
@@ -36,7 +41,7 @@ pub type Kind = game(Setup) | lesson(Lesson)
 
 pub fn Kind.start(self) -> Game {
   match self {
-    :game(setup) => maps.start(setup.site, setup.seed)
+    :game(setup) => maps.start(setup.site, setup.seed, head_start: setup.head_start)
     :lesson(lesson) => lesson.start()
   }
 }

@@ -40,7 +40,12 @@ pub fn bare_hall() -> Terrain {
 }
 
 // A game with the six elephants on these tiles, the ochre herd's first.
-pub fn game_in(terrain: Terrain, starts: Str, lesson_rounds: Rounds? = none, head_start: HeadStart = 0) -> Game {
+pub fn game_in(
+  terrain: Terrain,
+  starts: Str,
+  lesson_rounds: Rounds? = none,
+  head_start: HeadStart = 0,
+) -> Game {
   Game(terrain, starts.words().list().map(at), lesson_rounds: lesson_rounds, head_start: head_start)
     else panic("a game can't start like that")
 }
