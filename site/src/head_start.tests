@@ -1,6 +1,7 @@
 // A head start, played on the page.
 import test_tabs { BrowserTab, css, wait }
-import ./player { click, open_page, score, text }
+import ./player { click, color, open_after, open_page, score, text }
+import ./rules/night { Setup }
 
 with test_tabs
 
@@ -44,4 +45,12 @@ test "the clock counts the extra moves down, and then round 1 begins with Ochre'
     "Bibi eats 3 salt at C6.", "Chui eats 3 salt at D7.", "Bibi eats 1 salt at A6.",
     "Asha walks to E5.", "Tembo walks to H5.",
   ]
+}
+
+const three_ahead = Setup { computer: none, head_start: 3 }
+
+test "a crack is told once, however long it stays amber" {
+  tab = open_after("D5-E5 E5xF5 B6xC6", setup: three_ahead)
+  expect text(tab, "[role=log] li")
+    == "Bibi eats 3 salt at C6. | Asha eats 6 salt at F5. F4 cracks! | Asha walks to E5."
 }

@@ -26,10 +26,10 @@ pub fn Turn.fallen(self) -> List<Spot> {
   all_spots.filter(tile => @before.cave.warnings[tile] == :sagging)
 }
 
-// The pillars that cracked.
+// The pillars that cracked. In a head start, those that cracked earlier are amber too.
 pub fn Turn.cracked(self) -> List<Spot> {
-  cave = @after.cave
-  all_spots.filter(tile => cave.warnings[tile] == :cracked and cave.terrain[tile].is_pillar())
+  (was, cave) = (@before.cave, @after.cave)
+  all_spots.filter(tile => not was.is_warned(tile) and cave.is_warned(tile) and cave.terrain[tile].is_pillar())
 }
 
 // The elephants that backed out.
