@@ -54,3 +54,15 @@ test "a crack is told once, however long it stays amber" {
   expect text(tab, "[role=log] li")
     == "Bibi eats 3 salt at C6. | Asha eats 6 salt at F5. F4 cracks! | Asha walks to E5."
 }
+
+test "each move of a head start is acted out, so a block is there until it's bitten" {
+  tab = open_after("", setup: three_ahead)
+  for block in ["C6", "D7"] {
+    wait(2s)
+    click(tab, block)
+    wait(200ms)
+    expect color(tab, block, dy: 14.0).b > 200
+    wait(2s)
+    expect color(tab, block, dy: 14.0).b < 120
+  }
+}

@@ -23,6 +23,7 @@ pub live passed = @saved.progress.passed
 // These are about the night that's shown.
 pub live night = @saved.night()
 pub live game = @night.game
+pub live turns_played = @night.turns.size
 pub live needs_a_person = @night.needs_a_person()
 pub live can_undo = @night.undone() is not none
 pub live playback: Playback? = @night.turns.last().map(turn => Playback(turn))
