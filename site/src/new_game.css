@@ -14,11 +14,11 @@ label {
 
 label:has(:checked) { border-color: var(--rose); background: #f7a8ba18 }
 
-input { flex: none; margin-top: 3px }
+input { flex: none; margin-top: 3px; scroll-margin-bottom: 9rem }
 
 small { display: block; color: var(--dim); font-weight: 400; line-height: 1.3 }
 
-p { margin: 0; color: var(--amber) }
+p { flex: 1 0 100%; margin: 0; color: var(--amber) }
 
 .head-start { display: flex; flex-wrap: wrap; column-gap: 6px }
 .head-start label { flex: 1 0 auto; gap: 6px; padding-inline: 7px }
@@ -34,5 +34,5 @@ p { margin: 0; color: var(--amber) }
   small { font-size: 0.75rem }
 }
 
-/* The buttons stay in sight when the choices have to scroll. */
-footer { position: sticky; bottom: -24px; padding-bottom: 16px; background: var(--panel) }
+/* The warning and the buttons stay in sight when the choices have to scroll. */
+footer { flex-wrap: wrap; position: sticky; bottom: -24px; padding-bottom: 16px; background: var(--panel) }

@@ -63,10 +63,10 @@ pub view NewGame(on.close) {
           />
         }
       </fieldset>
-      if session.own_night.undone() is not none and not session.own_night.game.is_over() {
-        <p>"This ends the game that you're playing."</p>
-      }
       <footer>
+        if session.own_night.undone() is not none and not session.own_night.game.is_over() {
+          <p>"This ends the game that you're playing."</p>
+        }
         <button type="button" on.click={on.close()}>"Cancel"</button>
         <button class="primary">"Enter the cave"</button>
       </footer>

@@ -50,3 +50,13 @@ test "each unmapped cave is different, and is still there after a reload" {
 
   expect seen[0] == seen[1] and seen[1] != seen[2]
 }
+
+test "the warning is in sight with the buttons, even when the choices have to scroll" {
+  tab = open_after("B6xC6")
+  (width, height) = each((1280, 700), (320, 568))
+  tab.resize(width, height)
+  tab.click("New")
+  (warning, button) = (tab.bounding_box(css("dialog p")), tab.bounding_box("Enter the cave"))
+  expect warning.y >= 0.0 and warning.y + warning.height <= button.y
+  expect button.y + button.height <= F64(height)
+}
