@@ -1,6 +1,10 @@
 // A head start, played on the page.
+import json
 import test_tabs { BrowserTab, css, wait }
-import ./player { click, color, open_after, open_page, score, text }
+import ./player {
+  Tint, choose_lesson, click, color, open_after, open_page, point, record_of, score, text, tint,
+  verdict,
+}
 import ./rules/night { Setup }
 
 with test_tabs
@@ -65,4 +69,139 @@ test "each move of a head start is acted out, so a block is there until it's bit
     wait(2s)
     expect color(tab, block, dy: 14.0).b < 120
   }
+}
+
+test "the computer waits for round 1, and Undo goes back into the head start a move at a time" {
+  set_time_limit(120s)
+  tab = open_page()
+  start(tab, ["3 moves"])
+  for written in ["B6xC6", "D8xD7", "B6xA6"] {
+    play(tab, written)
+    wait(10s)
+    expect text(tab, "li.slate") == ""
+  }
+
+  play(tab, "D5-E5")
+  wait(3s)
+  expect tab.count(css("li.slate")) == 1
+  tab.click("Undo")
+  point(tab, "D5")
+  expect score(tab) == "7 | Round 1 of 24 | 0" and text(tab, "#tile") == "Asha at D5"
+  tab.click("Undo")
+  point(tab, "A6")
+  expect score(tab) == "6 | Head start: 1 move left | 0" and text(tab, "#tile") == "Gray salt at A6"
+
+  tab.click("Hint")
+  tab.press("enter")
+  expect text(tab, "#round") == "Round 1 of 24" and tab.count(css("li.ochre")) == 3
+  for _ in 0..3 { tab.click("Undo") }
+  expect score(tab) == "0 | Head start: 3 moves left | 0" and tab.is_disabled("Undo")
+}
+
+// The floor among the tiles that F4 carries once F5 is eaten, and then a tile that it doesn't.
+fn roof_by_f4(tab: BrowserTab) -> List<Tint> {
+  wait(2s)
+  ["F3", "E4", "F5", "G3"].map(tile => tint(tab, tile))
+}
+
+const amber_notice = "The amber roof falls once both herds have moved. Asha is in danger."
+
+test "a crack from the last extra move falls once both herds have moved" {
+  set_time_limit(120s)
+  tab = open_after("B6xC6 D5-E5", setup: three_ahead)
+  point(tab, "F5")
+  expect text(tab, "#gain, #loss, .cracks") == "+6 salt | 3 tiles closed | F4: 3 → 5 of 4, cracks"
+  expect tab.texts(css(".costs li")).last() == "Asha would have to get clear."
+  play(tab, "E5xF5")
+  expect text(tab, "#round") == "Round 1 of 24" and text(tab, "#warning") == amber_notice
+  expect roof_by_f4(tab) == [:amber, :amber, :amber, :plain]
+  play(tab, "E5-E3")
+  expect roof_by_f4(tab) == [:red, :red, :red, :plain]
+  play(tab, "K6xJ6")
+  expect score(tab) == "9 | Round 2 of 24 | 3" and not text(tab, "[role=log] li").contains("out.")
+  for tile in ["F3", "E4", "F4", "E5", "F5"] {
+    point(tab, tile)
+    expect text(tab, "#tile") == "Rubble at {tile}"
+  }
+}
+
+test "an earlier crack stays amber until round 1" {
+  set_time_limit(120s)
+  tab = open_after("D5-E5 E5xF5", setup: Setup { computer: none, head_start: 6 })
+  for written in ["B6xC6", "D8-C8", "C8-D8", "D8-C8"] {
+    play(tab, written)
+    expect text(tab, "#warning") == amber_notice
+  }
+
+  expect text(tab, "#round") == "Round 1 of 24"
+  expect roof_by_f4(tab) == [:amber, :amber, :amber, :plain]
+  play(tab, "C8-D8")
+  expect text(tab, "#warning") == "The red roof falls after this move. Asha is in danger."
+}
+
+test "a head start survives a reload, a lesson and a canceled new game, and tabs share it" {
+  set_time_limit(120s)
+  tab = open_page()
+  start(tab, ["Makingeny", "Bull", "6 moves"])
+  play(tab, "B8xB7 C5-B5 B5xA5")
+  tab.reload()
+  second = open_page()
+  for either in [tab, second] { expect score(either) == "6 | Head start: 3 moves left | 0" }
+  choose_lesson(tab, :walk)
+  expect text(tab, "#round") == "Round 1 of 3"
+  tab.click("Back to my game")
+  expect text(tab, "#round") == "Head start: 3 moves left"
+  tab.click("New")
+  expect tab.is_checked("6 moves") and tab.is_visible("This ends the game that you're playing.")
+  tab.click("Cancel")
+  for (either, written) in [(tab, "B5-B6"), (second, "B6xA6"), (tab, "E7-E6")] {
+    play(either, written)
+  }
+
+  for either in [tab, second] { expect score(either) == "7 | Round 1 of 24 | 0" }
+}
+
+test "a tab that's behind in a head start only catches up, and spends none of its moves" {
+  tab = open_after("B6xC6", setup: three_ahead)
+  newer = json.encode(record_of("B6xC6 D8xD7", three_ahead))
+  tab.store(:local, "salt-cave", newer, is_heard: false)
+  play(tab, "D5-E5")
+  expect tab.stored(:local, "salt-cave") == newer
+    and score(tab) == "6 | Head start: 1 move left | 0"
+}
+
+test "with 9 extra moves, Ochre has 33 turns to Slate's 24, and the result says why" {
+  set_time_limit(120s)
+  ahead = "B6xA6 " + "D8-C8 C8-D8 ".repeat(4)
+  rounds = "D8-C8 I8-J8 C8-D8 J8-I8 ".repeat(11) + "D8-C8 I8-J8 C8-D8"
+  tab = open_after(ahead + rounds, setup: Setup { computer: none, head_start: 9 })
+  expect score(tab) == "1 | Round 24 of 24 | 0"
+  play(tab, "J8-I8")
+  expect verdict(tab).contains("1 to 0 | Ochre had a head start of 9 moves. | The roof held")
+  expect (tab.count(css("li.ochre")), tab.count(css("li.slate"))) == (33, 24)
+  for control in ["Play again", "Enter the cave"] { tab.click(control) }
+  expect score(tab) == "0 | Head start: 9 moves left | 0"
+}
+
+// The text is as the page wrote it before there were head starts.
+fn open_old_game(more_moves: Str) -> BrowserTab {
+  tab = open_page()
+  setup = `{"site":"kitum","seed":0,"computer":"calf"}`
+  moves = `{"walk":[0,75]},{"walk":[3,78]}` + more_moves
+  tab.store(:local, "salt-cave", "\{\"setup\":{setup},\"moves\":[{moves}]}")
+  tab.reload()
+  tab
+}
+
+test "a game that was saved before there were head starts has none" {
+  tab = open_old_game("")
+  tab.click("New")
+  expect score(tab) == "0 | Round 2 of 24 | 0" and tab.is_checked("None")
+}
+
+test "nor does its result speak of one" {
+  (away, back) = (`,{"walk":[0,74]},{"walk":[3,79]}`, `,{"walk":[0,75]},{"walk":[3,78]}`)
+  expect verdict(open_old_game((away + back).repeat(11) + away))
+    == "The herds are equally well fed | It's a draw. | 0 to 0 | "
+      + "The roof held all night, and 134 salt is left in the walls. | See the cave | Play again"
 }
