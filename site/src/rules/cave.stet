@@ -117,6 +117,12 @@ pub fn Cave.crack(edit self) {
     @warnings[tile] == if was == :sound and @is_too_heavy(tile) { :cracked } else { was }
   }
 
+  prove every tile in 0..spot_count {
+    if @terrain[tile].is_rock() { @supports[tile] == tile }
+  } by {
+    roof.rock_is_nearest_to_itself(tile, @supports[tile])
+  }
+
   @warnings = List.filled_by(spot_count, tile => {
     if @is_warned(tile) { @warnings[tile] } else { @next_warning(tile) }
   })

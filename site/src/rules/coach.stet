@@ -7,7 +7,7 @@ import ./tembo
 
 // Whether some moves of Ochre's, with Tembo's answers to them, end the night with the goal met.
 pub spec fn can_be_met(goal: Goal, game: Game) -> Bool {
-  decreases game.last_turn() - game.turn
+  decreases game.head_start_left + game.last_turn() - game.turn
 
   goal.is_met(game) or any move: Move {
     (game.mover() == :ochre or move == tembo.choose(game))
@@ -50,7 +50,7 @@ fn keeps_in_reach(goal: Goal, game: Game, move: Move) -> Bool {
   claim result == (game.after(move) is some(next) and can_be_met(goal, next))
 
   // Leaving out the moves that can't feed enough is what makes the search quick.
-  at_best = game.fed(:ochre) + game.mouthful(move) + most_to_eat(game.last_turn() - game.turn - 1)
+  at_best = game.fed(:ochre) + game.mouthful(move) + most_to_eat_later(game)
   prove if game.after(move) is some(next) and can_be_met(goal, next) {
     could_feed_enough(goal, next)
   } by {
@@ -62,7 +62,7 @@ fn keeps_in_reach(goal: Goal, game: Game, move: Move) -> Bool {
 
 // A goal can't be met unless rose salt on each of Ochre's turns would be enough.
 proof fn no_way_is_left_out(goal: Goal, game: Game) {
-  decreases game.last_turn() - game.turn
+  decreases game.head_start_left + game.last_turn() - game.turn
   claim if can_be_met(goal, game) { could_feed_enough(goal, game) }
 
   prove every move: Move {
@@ -73,14 +73,17 @@ proof fn no_way_is_left_out(goal: Goal, game: Game) {
 }
 
 spec fn could_feed_enough(goal: Goal, game: Game) -> Bool {
-  game.fed(:ochre) + (game.last_turn() - game.turn) / 2 * 6 >= match goal {
+  game.fed(:ochre) + (game.head_start_left + (game.last_turn() - game.turn) / 2) * 6 >= match goal {
     :eat(salt) => salt
     :outfeed_slate => game.fed(:slate) + 1
   }
 }
 
-// The most that Ochre could eat in the night's last turns. The very last is Slate's.
-fn most_to_eat(turns: Int) -> Int { turns / turns_per_round * Ground.rose_salt.salt }
+// The most that Ochre could eat after this turn. The night's very last is Slate's.
+fn most_to_eat_later(game: Game) -> Int {
+  turns = game.head_start_left + (game.last_turn() - game.turn - 1) / turns_per_round
+  turns * Ground.rose_salt.salt
+}
 
 // Ochre can't meet the goal with less.
 fn salt_needed(goal: Goal, game: Game) -> Int {

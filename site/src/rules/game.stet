@@ -401,6 +401,19 @@ pub proof fn each_herd_is_warned(game: Game, first: Move, second: Move, tile: Sp
   }
 }
 
+// Slate can't get clear in a head start, so nothing falls or turns red, and no elephant backs out.
+pub proof fn nothing_falls_in_a_head_start(game: Game, move: Move, tile: Spot, id: ElephantId) {
+  claim if game.head_start_left > 0 and game.after(move) is some(next) {
+    not next.cave.warnings.has(:sagging)
+      and (if next.cave.terrain[tile] == :rubble { game.cave.terrain[tile] == :rubble })
+      and next.elephants[id] == game.left_by(move, id)
+  }
+
+  if game.head_start_left > 0 and game.after(move) is some(next) {
+    no_move_shuts_in(game, move, next.cave.terrain, id)
+  }
+}
+
 // A warning is never missing or idle. Every tile on an overloaded pillar is marked, and each move
 // of a round takes a mark one stage on, whatever the move is. In a head start it stays amber.
 pub proof fn overloaded_roof_falls(game: Game, move: Move, tile: Spot) {

@@ -29,7 +29,9 @@ pub fn Turn.fallen(self) -> List<Spot> {
 // The pillars that cracked. In a head start, those that cracked earlier are amber too.
 pub fn Turn.cracked(self) -> List<Spot> {
   (was, cave) = (@before.cave, @after.cave)
-  all_spots.filter(tile => not was.is_warned(tile) and cave.is_warned(tile) and cave.terrain[tile].is_pillar())
+  all_spots.filter(
+    tile => not was.is_warned(tile) and cave.is_warned(tile) and cave.terrain[tile].is_pillar()
+  )
 }
 
 // The elephants that backed out.
@@ -75,9 +77,24 @@ pub fn Night.new(kind: Kind, moves: [Move]) -> Night {
     not result.game.allows(move) or not kind.admits(result.game, move)
   }
 
+  // Ochre gets exactly the extra moves that were chosen, and none in a lesson. Then the herds take
+  // turns from round 1, for 24 rounds in a game, unless the salt runs out.
+  spec extra = if kind is :game(setup) { setup.head_start } else { 0 }
+  claim every i, turn in result.turns {
+    (turn.before.mover() == :ochre) == (i < extra or (i - extra) % 2 == 0)
+  }
+
+  claim result.game.head_start_left == max(extra - result.turns.size, 0)
+  claim result.game.turn == max(result.turns.size - extra, 0)
+  claim if kind is :game(_) and result.game.cave.salt_left() > 0 {
+    result.game.is_over() == (result.turns.size == extra + 2 * 24)
+  }
+
   var game = kind.start()
   var turns = List<Turn>()
   for move in moves {
+    invariant if kind is :game(_) { game.lesson_rounds is none }
+
     if not kind.admits(game, move) { break }
     after = game.after(move) else break
     turns.push(Turn { before: game, move, after })
