@@ -51,7 +51,7 @@ them. If the scales are cut off, aim with the keys and then scroll.
   the cave, and then to the one nearer the middle.
 - An overloaded pillar cracks, and every tile on it is marked. Each herd gets one move, and then those
   tiles become rubble. Eating the pillar doesn't stop that. A tile that shifts onto a cracked pillar
-  later gets a full round of its own.
+  later gets a full round of its own. A head start's moves don't count toward that round.
 - Rubble blocks the way, and has no roof left to carry. Clearing it takes a turn and feeds nobody, and
   the tile then needs carrying again.
 - An elephant that would be buried, or shut off from daylight, backs out to the hillside and misses
@@ -152,8 +152,12 @@ that a game or a lesson can start at all.
 - **Nothing collapses without a full round of warning.** A game starts with no marks, and a tile that
   becomes rubble was marked during both of the last two moves, one by each herd. Every tile on an
   overloaded pillar is marked, and a sound tile is marked for no other reason. A marked tile falls
-  with the second move after it was marked, unless the night ends first. The ground changes in no
-  other way, except for the one block that's dug.
+  with the second move after it was marked, not counting a head start's, unless the night ends first.
+  The ground changes in no other way, except for the one block that's dug.
+- **Ochre gets exactly the head start in the saved game,** and none in a lesson. However many moves are
+  replayed, that many are Ochre's, and the herds then take turns, Ochre first. A game ends 24 rounds
+  later, unless the salt runs out. In a head start no roof falls or turns red, and nobody backs out. That
+  the page saves the head start that was picked is only tested.
 - **Elephants are safe.** None is ever in rock, under rubble, on another's tile or shut in. One that a
   move leaves with no way to daylight is at its own place on the hillside, and misses its herd's next
   two turns. Any other stays where its herd left it, and loses no time. Which place on the hillside
@@ -187,7 +191,7 @@ that a game or a lesson can start at all.
 ## What's only tested
 
 - Random whole games are compared, move for move, with a slow model that has its own roof, routes and
-  timing (site/src/rules/model.tests).
+  timing (site/src/rules/model.tests). So are games with each head start in each cave.
 - For each dig on offer in such games, the scales' figures are compared with what the model does
   with and without it: the loads, the tiles buried and closed, the salt lost and who must get clear.
   So is who is in danger. Cases worked out by hand cover a second crack while roof is falling, the
@@ -204,6 +208,10 @@ that a game or a lesson can start at all.
   lesson is played on the page badly, well and on hints alone (site/src/lesson_cases.tests, slip.tests),
   and lessons are tried with reloads, two tabs and a tab that's behind (site/src/set_aside.tests).
   Hint's speed was only measured by hand: under 0.2 seconds a press, in Chromium on a desktop.
+- In random head starts, the scales, the notice and who is in danger are compared with the model. In
+  four fixed ones, Hint is compared with a plain search of the same moves. Head starts are played on the
+  page with Undo, reloads, two tabs and a lesson, and a game that was saved before them is opened
+  (site/src/head_start.tests).
 - Every game's cave starts stable, symmetrical and connected.
 - The opponent leaves a block that would shut its own herd in, and takes it if the pillar can bear
   it or if it would shut in the other herd. Each level outscores the one below in a few fixed games.
@@ -219,7 +227,7 @@ Browsers have no lock on their storage, so if two tabs save at almost the same i
 still be lost.
 
 The tests check which sounds a turn asks for, but nobody has listened to them. The page hasn't been
-tried with a screen reader.
+tried with a screen reader, and the focus ring in the list of lessons was only checked by eye.
 
 ## The code
 
@@ -230,7 +238,7 @@ tried with a screen reader.
 | session.stet, controls.stet, commands.stet | The saved game and lessons, what's aimed at, and the keys. |
 | The rest | The views, their words and the sound. |
 
-A saved game is just its cave and its moves, so changing a map or a rule changes the games that people
+A saved game is just its setup and its moves, so changing a map or a rule changes the games that people
 have saved. A replay stops, without saying so, at the first move that's no longer allowed. night.tests
 keeps one saved game, so that a change to the made-up caves is noticed. The open lesson is saved the
 same way, with the ticks, under a key of its own.
