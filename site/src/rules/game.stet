@@ -320,6 +320,7 @@ pub fn Game.after(self, move: Move) -> Game? {
 
   prove every id in 0..elephant_count { elephants[id] == @left_by(move, id) }
   prove are_safe(cave.terrain, elephants)
+  spec opened = cave.terrain
 
   // Slate has no move in a head start, so a mark's round of warning can't begin until that's over.
   if @is_in_head_start() { cave.crack() } else { cave.end_turn() }
@@ -327,6 +328,11 @@ pub fn Game.after(self, move: Move) -> Game? {
     (@head_start_left - 1, 0)
   } else {
     (0, @turn + 1)
+  }
+
+  prove every tile in 0..spot_count {
+    cave.terrain[tile] == opened[tile]
+      or (cave.terrain[tile] == :rubble and opened[tile] != :outside and not @cave.is_calm())
   }
 
   // Rubble can only have fallen if there was a warning.
