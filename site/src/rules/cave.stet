@@ -119,8 +119,6 @@ pub fn Cave.crack(edit self) {
 
   prove every tile in 0..spot_count {
     if @terrain[tile].is_rock() { @supports[tile] == tile }
-  } by {
-    roof.rock_is_nearest_to_itself(tile, @supports[tile])
   }
 
   @warnings = List.filled_by(spot_count, tile => {
