@@ -1,0 +1,50 @@
+# Reviews
+
+## 2027-01-09, at b35ff41
+
+One bug, which needs a second, slower tab. None was found in the rules or the head start.
+
+### Bug: an idle second tab can take back a move, or cancel an Undo
+
+**Input.** Start Kitum against the Matriarch, and open the page in a second window too. Leave that one
+alone, but make it the slower of the two, with Chromium's CPU throttling at 4×. Both had reduced motion
+on. In the first window play B6xC6, and a tenth of a second after the reply, D8xD7.
+
+**Right answer.** It's 6 to 0, and Slate replies again. README.md says that whatever is done in a tab
+that has fallen behind "only brings it up to date".
+
+**What it did.** It showed 6 to 0, and then went back to 3 to 0 with Ochre to move, with no notice. D8xD7
+was gone from the journal. That happened in all 3 tries, at 4× and 6×.
+
+An Undo is lost in the same way. Press U about 1.1 seconds after B6xC6, just as the reply comes. The game
+should be back at "Round 1 of 24" and 0 to 0, but ends up at "Round 2 of 24" and 3 to 0. That happened in
+8 of 8 tries at 2×, and 8 of 8 at 4×. With no throttling, nothing was lost in over 50 tries.
+
+README.md allows for two saves "at almost the same instant". But here nobody touches the second tab, and
+at 4× any press within about a quarter of a second was lost.
+
+### For the owner to decide
+
+- **A head start can trap two of Slate's elephants before it has moved.** Early cracks all wait for
+  round 1 (README.md's open question), so they add up, and Slate has one move to answer them. In
+  Makingeny with a friend and 9 moves, B8-D8 E7xF7 E7-G5 G5xG4 G5xG6 G5-I6 I6xI5 I6xI7 I6-G4 puts all three
+  in danger and none of Ochre's. After D8-C8, Slate's hint saves Tembo, and Pili and Zuri back out.
+- **An elephant that has backed out can be kept out, and the page doesn't say why.** In Kitum with a
+  friend, play D5-E5 I8-J8 E5xF5 J8-I8 D8-D9 I8-J8 B6-B7 J8-I8 B7-B6 I8-J8. Asha's rest is over, but Chui
+  is in front of her. Click her and point at C9, and the scales offer Chui's walk. README.md gives this
+  rule, and lets the other herd do it too, for as long as it likes.
+- **A finger's aim is carried into a new game.** Tap E5 once in Kitum, start a new game there, and one tap
+  on E5 walks Asha. README.md says "once to look and again to move", and a lesson does drop the aim. The
+  scales do show the move first, and Undo takes it back.
+
+### What was tried, and held
+
+- In Chromium: most of the ticket's cases 1, 3, 4 and 6, Undo through a head start, reloads, two tabs, a
+  double click, a double tap and a held Enter on **New**, and the result and the scales in small windows.
+- A tab on the page from before head starts, beside a new one. It said that it couldn't save, and the
+  head start was kept.
+- 4,000 random games, over every cave and head start. No elephant lost a turn without a warning on its
+  herd's move before, and the scales listed every pillar that a dig overloaded, even under marked roof.
+- 100,000 unmapped caves. Each stood, had no floor cut off, and gave Ochre a first move.
+- 28 whole games on hints against the Calf, with each head start. Hint after a first move to each tile
+  on offer in each lesson took under 0.1 seconds.
