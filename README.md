@@ -142,8 +142,9 @@ These must always hold:
 ## What's proved
 
 `stet prove` shows these for every position, in a game or a lesson, in calls that return.
-They're about the rules, and stop short of the page: all that it paints and says is only tested. So is
-that a game or a lesson can start at all.
+They're about the rules, and stop short of the page. These are only tested: all that the page paints and
+says, saving and reading back the choices and moves, Undo, keeping tabs in step, and that a game or a
+lesson starts, in the right cave.
 
 - **Each roof tile's load is assigned exactly once.** Every tile rests on the nearest rock, with ties
   settled as above. A rock's load is the number of tiles on it, and the loads add up to the number of
@@ -154,21 +155,19 @@ that a game or a lesson can start at all.
   overloaded pillar is marked, and a sound tile is marked for no other reason. A marked tile falls
   with the second move after it was marked, not counting a head start's, unless the night ends first.
   The ground changes in no other way, except for the one block that's dug.
-- **Ochre gets exactly the head start in the saved game,** and none in a lesson. However many moves are
-  replayed, that many are Ochre's, and the herds then take turns, Ochre first. A game ends 24 rounds
-  later, unless the salt runs out. In a head start no roof falls or turns red, and nobody backs out. That
-  the page saves the head start that was picked is only tested.
-- **Elephants are safe.** None is ever in rock, under rubble, on another's tile or shut in. One that a
-  move leaves with no way to daylight is at its own place on the hillside, and misses its herd's next
-  two turns. Any other stays where its herd left it, and loses no time. Which place on the hillside
-  is whose is only tested.
+- **Ochre gets exactly the head start that its game was set up with,** and none in a lesson. The herds
+  then take turns, Ochre first, and a game ends 24 rounds later, unless the salt runs out. In a head start
+  no roof falls or turns red, and nobody backs out.
+- **Elephants are safe.** None is ever in rock, under rubble or on another's tile. None is shut in by rock
+  or rubble, though other elephants can block its way. One that a move leaves with no way to daylight
+  goes to its own place on the hillside, and misses its herd's next two turns. Any other stays where its
+  herd left it, and loses no time. Which place on the hillside is whose is only tested.
 - **The moves that are allowed are exactly those above,** down to the four steps, the going round
   other elephants and the waiting. The night ends just when the rules say, and until then there's
   always a move.
-- **The opponent recalculates the loads before it digs.** It always finds a move, that move is legal,
-  and each one that it considers is appraised on the cave as that move really leaves it. The move
-  that's chosen for the slate herd comes from the level in the saved game. That the page saves the
-  level that was picked and plays that move, and that the opponent judges well, are only tested.
+- **The opponent recalculates the loads before it digs.** For each move that it considers, it works out
+  the cave as that move really leaves it. It always finds a legal move, at the level that the game was set
+  up with. That it heeds those loads and chooses well, and that the page plays its move, are only tested.
 - **The scales' new loads come true.** For a dig that can be made, each pillar that they list gets the
   load that they give it, and is overloaded exactly if they say so. While no roof is marked, they list
   every pillar that the dig would overload. Their other figures are only tested.
@@ -176,17 +175,21 @@ that a game or a lesson can start at all.
   ones are counted before then is only tested, and so are the red dots and the names on the scales.
 - **A move feeds only the herd that makes it,** by the salt in the block that it digs, and the herd
   that's called the leader is the better fed.
-- **A saved game is replayed by the rules,** move by move, up to the first that isn't allowed.
-  Setting up its cave, Undo, and that one tab doesn't overwrite another's moves are only tested.
-- **A lesson's hints are enough.** There's a hint exactly while the night goes on and some moves of
-  Asha's, with Tembo's answers, would meet the goal. After a hint, or any move that's made without the
-  player, the goal can still be met. Until it can't, no round is named as the one that it slipped away
-  in, and then it's the last that began with the goal in reach. That each lesson can be passed from its
-  start, and that its map and goal are the owner's, are only tested.
-- **Tembo follows his rule,** going by the names on the scales, and no move wakes or shifts a sleeper.
-- **No lesson changes the game set aside, and no change removes a tick.** A tick is added just when its
-  lesson's moves end the night with the goal met. Writing these to the browser, and that a tab that's
-  behind only catches up, are only tested.
+- **A saved game is replayed by the rules.** Its moves are played in order, and never one that isn't
+  allowed. That the replay doesn't stop early, at a move that is allowed, is only tested.
+
+The rest are about lessons. Each lesson's goal, the check of whether it has been met, and that it can be
+met from the start are only tested.
+
+- **A lesson's hints are enough.** Until the night ends, there's a hint exactly when Asha can still meet
+  the goal, given Tembo's answers. After a hint, or any move that's made without the player, she still can.
+- **A goal doesn't count as slipped away while it can still be met.** Once it can't, the round that's
+  picked is the last that began with it in reach. That round's number, and going back to it, are only tested.
+- **Tembo eats the richest salt that he counts as safe,** with ties settled as above, and otherwise waits.
+  Which salt he counts as safe, and that Slate makes no other move, are only tested.
+- **No move wakes or shifts a sleeper.**
+- **No lesson changes the game set aside.**
+- **A tick is added just when its lesson ends with the goal met,** and no move, retry or new game removes it.
 
 ## What's only tested
 
