@@ -48,3 +48,52 @@ at 4× any press within about a quarter of a second was lost.
 - 100,000 unmapped caves. Each stood, had no floor cut off, and gave Ochre a first move.
 - 28 whole games on hints against the Calf, with each head start. Hint after a first move to each tile
   on offer in each lesson took under 0.1 seconds.
+
+## 2027-01-09, a second look, at 3e6a2d9
+
+One small bug, in the painting, which loses nothing. The code hasn't changed since the review above, so
+its bug is still open.
+
+### Bug: the cave vanishes when the browser's graphics restart
+
+**Input.** In Kitum with a friend, play D5-E5 I8-J8 E5xF5. Then make Chromium lose its canvases and
+restore them, as it does after a graphics driver is reset. I sent the DevTools command
+`Browser.crashGpuProcess`, and didn't see it happen unprompted. Wait a few seconds, and point at G5 and
+then at H6.
+
+**Right answer.** The cave is painted as it was before, since the browser has given the canvas back.
+
+**What it did.** The elephants, dots, lamps and warnings came back on a blank ground, with no salt, rock,
+floor or coordinates. Whatever was pointed at stayed painted, so G5's forecast left G3, G4, H4 and H5
+solid red beside the amber roof, though nothing was falling there. The cave vanished in all 4 tries, in
+three positions, and was still gone after a minute. The page says nothing. A move, a reload or a resize
+brings it back.
+
+### For the owner to decide
+
+- **On a phone, "Tap it again to go ahead." is in sight when the warning under it isn't.** In Kitum, play
+  D5-E5 and tap F5 once. At 390 by 664 and at 412 by 780, "Asha would have to get clear." is below the
+  screen's edge until the page is scrolled. The map does hatch her tile. README.md promises the whole of
+  the scales only with a mouse.
+- **A pen that doesn't hover moves with one tap, so its scales can't be read first.** In Kitum with a
+  friend, after D5-E5 I8-J8, one tap of an emulated pen on F5 eats it and cracks F4. README.md speaks only
+  of a mouse and a finger, and Undo takes it back.
+
+### What was tried, and held
+
+All but the last were on the release build, in Chromium.
+
+- Four whole games on hints, one in each cave, against a build from before head starts. The journals and
+  the results were the same.
+- Storage that's blocked, full or cut short, the Back button after another tab had moved on, and closing
+  the browser just as a head start's first reply was due.
+- About 5,000 random clicks, taps, keys, resizes and reloads. Nothing panicked, no tick was lost, no lesson
+  changed the game set aside, and the journal always had a line for each saved move.
+- Double clicks and double taps on the buttons that change the view, in nine window shapes. Enter and
+  Space held on Undo, and keys pressed inside the dialogs.
+- Forced colors, a light color scheme and large text. With a mouse at 1366 by 630, the scales had room for
+  every dig on offer in 38 positions with a notice.
+- With the CPU throttled 6×, Hint and the Matriarch took under half a second in three positions, and so
+  did each lesson's first hint.
+- In tests, 96 games against the three levels, none of which stalled. In 1,500 random games, those named on
+  the scales for a dig in a calm cave, in rounds 1 to 21, were just those in danger after it.
