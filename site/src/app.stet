@@ -17,6 +17,9 @@ import ./toolbar { Toolbar }
 // Nothing saves a game without checking first that no other tab has moved on.
 claim never uses Storage.set except [session.save, sound.toggle]
 
+// A slow tab can pass that check and still be behind, so only a press may save, and never a timer.
+claim never uses session.save except [board.press_tile, board.press_key, commands.run, new_game.NewGame]
+
 var listener = shortcuts.Listener()
 
 // Only the aim goes on moving while a key is held. An undo that did would wipe out the game.
