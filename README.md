@@ -27,8 +27,11 @@ while the map shows where its roof would go. A finger taps once to look and agai
 keys and Enter work too, and **Rules** lists the other keys. Only the arrows repeat when they're held.
 
 **Hint** aims at a good move, **Roof** shows what every tile rests on, and **Undo** takes back your
-last move. The game is kept in the browser, and every tab shows the same one. If a tab has fallen
-behind another, whatever is done there next only brings it up to date.
+last move.
+
+The game is kept in the browser, and every tab shows the same one. If a tab has fallen behind another,
+whatever is done there next only brings it up to date. Slate replies once, in every tab, even if the one
+that moved has closed. After a reload, a reply that was due is already there.
 
 There's no redo, and a new game replaces the old one for good, after a warning. Against the computer,
 the result also says "You win.", "You lose." or "It's a draw."
@@ -36,6 +39,12 @@ the result also says "You win.", "You lose." or "It's a draw."
 With a mouse, the cave and the scales can be in sight together if the window is 700 pixels tall, or
 640 by 400. The longest notices and forecasts need about 60 pixels more than the page then has for
 them. If the scales are cut off, aim with the keys and then scroll.
+
+These must always hold:
+
+- A window that nobody touches never takes back a move or an Undo, however slow it is, in a game or a
+  lesson. Two windows that are pressed at almost the same instant may still lose a press, since browsers
+  have no lock on their storage.
 
 ## The rules
 
@@ -222,12 +231,14 @@ met from the start are only tested.
 - Page tests play by mouse, finger and keys, and read back the score, the warnings, the scales, the
   journal and the canvas's pixels. They cover drags, held keys, reloads, two tabs, a tab that's
   behind, a full or damaged store, undo while the computer is thinking, and sixty window shapes.
+- A tab that nobody touches shows each kind of move that the page makes by itself, and saves nothing
+  (site/src/untouched.tests). Two real windows are played with one up to six times slower (test/windows.py).
+
+The compiler checks that a game or a lesson is saved only by way of a press on the cave, a command or
+**New**. The timer for Slate's reply has no way to save.
 
 Two things are checked at run time: that a cave can stand when a game starts in it, and the guards on
 indexes and sums.
-
-Browsers have no lock on their storage, so if two tabs save at almost the same instant, one save can
-still be lost.
 
 The tests check which sounds a turn asks for, but nobody has listened to them. The page hasn't been
 tried with a screen reader, and the focus ring in the list of lessons was only checked by eye.
@@ -245,6 +256,10 @@ A saved game is just its setup and its moves, so changing a map or a rule change
 have saved. A replay stops, without saying so, at the first move that's no longer allowed. night.tests
 keeps one saved game, so that a change to the made-up caves is noticed. The open lesson is saved the
 same way, with the ticks, under a key of its own.
+
+Only a press saves, because a slow tab can't tell that its copy of the storage is out of date. The page's
+own moves, and a tick that one of them earns, are saved with the next press. Until then each tab works them
+out for itself, so they have to depend on nothing but what's saved.
 
 It uses Stet's look, icons, dialogs and shortcuts. These parts might have fitted, and were left:
 

@@ -18,7 +18,12 @@ import ./toolbar { Toolbar }
 claim never uses Storage.set except [session.save, sound.toggle]
 
 // A slow tab can pass that check and still be behind, so only a press may save, and never a timer.
-claim never uses session.save except [board.press_tile, board.press_key, commands.run, new_game.NewGame]
+claim never uses session.save except [
+  board.press_tile,
+  board.press_key,
+  commands.run,
+  new_game.NewGame,
+]
 
 var listener = shortcuts.Listener()
 

@@ -51,7 +51,8 @@ test "the computer replies, and its herd can't be moved by hand meanwhile" {
 }
 
 test "a reload keeps the game, even while the computer is thinking" {
-  tab = open_after("B6xC6", setup: Setup {})
+  tab = open_after("", setup: Setup {})
+  click(tab, "C6")
   tab.reload()
   wait(3s)
   expect tab.is_visible("Round 2 of 24") and player.text(tab, "#fed-ochre") == "3"

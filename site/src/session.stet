@@ -9,19 +9,27 @@ import ./rules/night { Record, Setup }
 
 const pause_before_a_reply = 450ms
 
-live saved_game = storage.slot("salt-cave", Record {})
-live saved_progress = storage.slot("salt-cave-lessons", Progress {})
+live saved_game = storage.slot("salt-cave", Record {}, on.outside_change: follow_another_tab())
+
+live saved_progress =
+  storage.slot("salt-cave-lessons", Progress {}, on.outside_change: follow_another_tab())
+
 live saved = Kept { game: @saved_game.value, progress: @saved_progress.value }
 
-// The player's game, even while it's set aside.
-pub live own_setup = @saved_game.value.setup
-pub live own_night = night.replay(@saved_game.value)
+// What's saved, and then the page's own moves. Every tab works out the same ones, so they needn't
+// be saved until the next press. They may have been seen before a reload, so they're there at the
+// start.
+var shown = @saved.answered()
 
-pub live lesson: Lesson? = @saved.progress.open?.lesson
-pub live passed = @saved.progress.passed
+// The player's game, even while it's set aside.
+pub live own_setup = @shown.game.setup
+pub live own_night = night.replay(@shown.game)
+
+pub live lesson: Lesson? = @shown.progress.open?.lesson
+pub live passed = @shown.progress.passed
 
 // These are about the night that's shown.
-pub live night = @saved.night()
+pub live night = @shown.night()
 pub live game = @night.game
 pub live turns_played = @night.turns.size
 pub live needs_a_person = @night.needs_a_person()
@@ -46,26 +54,40 @@ pub fn open_lesson(chosen: Lesson) { save(:open_lesson(chosen)) }
 pub fn leave_lesson() { save(:leave_lesson) }
 
 // A change is meant for what this tab shows. If another tab has moved on from that, in the game or
-// in the lessons, the change is dropped, and this tab catches up.
+// in the lessons, the change is dropped.
 fn save(change: kept.Change) {
-  shown = @saved
-  @saved_game.read_again()
-  @saved_progress.read_again()
-  if @saved != shown { return }
-  next = shown.after(change)
-  if next.game != shown.game {
-    @saved_game.change(it => if it == shown.game { it = next.game })
+  if catch_up() { return }
+  (last, next) = (@saved, @shown.after(change))
+  if next.game != last.game {
+    @saved_game.change(it => if it == last.game { it = next.game })
   }
 
-  if next.progress != shown.progress {
-    @saved_progress.change(it => if it == shown.progress { it = next.progress })
+  if next.progress != last.progress {
+    @saved_progress.change(it => if it == last.progress { it = next.progress })
   }
+
+  @shown = @saved
+}
+
+// Returns whether this tab had fallen behind another.
+fn catch_up() -> Bool {
+  last = @saved
+  @saved_game.read_again()
+  @saved_progress.read_again()
+  @saved != last
+}
+
+fn follow_another_tab() {
+  @shown = @saved
+
+  // That tab may have seen its lesson end already, so a press here has to keep the tick.
+  if @lesson is not none { @shown.progress.passed = @saved.answered().progress.passed }
 }
 
 task reply {
   run while not @needs_a_person
-  restart on @saved
+  restart on @shown
 
   await sleep((@playback?.duration() else 0s) + pause_before_a_reply)
-  if @night.automatic_move() is some(move) { play(move) }
+  if not catch_up() and @shown.after_automatic_move() is some(next) { @shown = next }
 }

@@ -1,14 +1,22 @@
 import json
-import test_tabs { wait }
+import test_tabs { BrowserTab, css, wait }
 import ./player { click, last_move, open_after, record_of, score }
 import ./rules/opponent { Level }
 import ./rules/sketch
+import ./story
 
 with test_tabs
 
 // What a level would answer to D5-E5 in Kitum.
 fn reply_of(level: Level) -> Move? {
   opponent.choose(sketch.play(night.replay(Record {}).game, "D5-E5"), level)?.move
+}
+
+// Whether the journal has just D5-E5 and the level's answer.
+fn has_replied(tab: BrowserTab, level: Level) -> Bool {
+  var record = record_of("D5-E5", Setup { computer: level })
+  record.moves.push(reply_of(level) else panic("Slate has a move"))
+  tab.texts(css("[role=log] li")) == story.entries(night.replay(record)).map(entry => entry.text)
 }
 
 // The tests below can tell the levels apart only while this holds.
@@ -21,13 +29,13 @@ test "the level that was chosen is the one that replies, even after a reload" {
     for control in ["New", level.label, "Enter the cave"] { tab.click(control) }
     click(tab, "E5")
     wait(3s)
-    expect last_move(tab) == reply_of(level) and tab.is_visible("Slate {level.label}")
+    expect has_replied(tab, level) and tab.is_visible("Slate {level.label}")
 
     tab.click("Undo")
     tab.reload()
     click(tab, "E5")
     wait(3s)
-    expect last_move(tab) == reply_of(level)
+    expect has_replied(tab, level)
   }
 }
 
@@ -40,7 +48,8 @@ test "a hint is the Matriarch's move" {
 
 // A tab that's frozen in the background doesn't hear what another one saves.
 test "a tab that was left while the computer was thinking doesn't undo the moves made since" {
-  tab = open_after("D5-E5", setup: Setup {})
+  tab = open_after("", setup: Setup {})
+  click(tab, "E5")
   tab.hide()
   newer = json.encode(record_of("D5-E5 I5xI4 E5xF5 K6xJ6", Setup {}))
   tab.store(:local, "salt-cave", newer, is_heard: false)
@@ -53,7 +62,8 @@ type Change = reply | move | undo | new_game
 test "whatever a tab that's behind tries, it catches up and keeps the newer game" {
   change = each(Change.all)
   setup = Setup { computer: if change == :reply { Level.calf } else { none } }
-  tab = open_after("D5-E5", setup: setup)
+  tab = open_after("", setup: setup)
+  click(tab, "E5")
   newer = json.encode(record_of("D5-E5 I5xI4 E5xF5 K6xJ6", setup))
   tab.store(:local, "salt-cave", newer, is_heard: false)
   match change {

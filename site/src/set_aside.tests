@@ -90,7 +90,9 @@ fn expect_only_to_catch_up(tab: BrowserTab, what: Try) {
 test "a tab that hasn't heard that the game was set aside doesn't move in it" {
   set_time_limit(120s)
   what = each(Try.all.filter(it => it != :leave))
-  expect_only_to_catch_up(open_after("D5-E5", setup: Setup {}), what)
+  tab = open_after("", setup: Setup {})
+  click(tab, "E5")
+  expect_only_to_catch_up(tab, what)
 }
 
 test "a tab that's behind in the lessons loses neither the tick nor the newer lesson" {

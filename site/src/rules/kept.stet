@@ -52,6 +52,19 @@ pub fn Kept.after(self, change: Change) -> Kept {
   next
 }
 
+// It's none if the night is over, or is waiting for a person.
+pub fn Kept.after_automatic_move(self) -> Kept? {
+  shown = @night()
+  @after(:set_moves(shown.moves() + [try shown.automatic_move()]))
+}
+
+// After all the moves that the page makes by itself.
+pub fn Kept.answered(self) -> Kept {
+  var kept = self
+  while kept.after_automatic_move() is some(next) { kept = next }
+  kept
+}
+
 fn Progress.note(edit self, attempt: Attempt) {
   lesson = attempt.lesson
   is_passed = lesson.goal.is_met(Night(:lesson(lesson), attempt.moves).game)
