@@ -34,6 +34,17 @@ pub fn open_saved(record: Record) -> BrowserTab {
   tab
 }
 
+// Opens a saved game on a touch screen of this size.
+pub fn open_on_phone(record: Record, width: Int, height: Int) -> BrowserTab {
+  tab = open_blank_tab()
+  tab.add_touch_screen()
+  tab.resize(width, height)
+  tab.set_frame_rate(1)
+  tab.store(:local, "salt-cave", json.encode(record))
+  tab.visit("/")
+  tab
+}
+
 pub fn open_page() -> BrowserTab {
   tab = open_blank_tab()
   tab.resize(1280, 800)
