@@ -1,7 +1,14 @@
 // What a finger's first tap on a dig brings into sight.
+import random
 import test_tabs { BoundingBox, BrowserTab, css }
-import ./player { open_on_phone, record_of, score, text, touch }
-import ./rules/night { Setup }
+import ./player { choose_lesson, open_on_phone, record_of, score, text, touch }
+import ./rules/forecast
+import ./rules/game { head_starts }
+import ./rules/grid
+import ./rules/maps { Site }
+import ./rules/model { reckless_move }
+import ./rules/night { Night, Record, Setup }
+import ./wording
 
 with test_tabs
 
@@ -56,4 +63,76 @@ test "so it does under a head start's notice" {
   expect costs(tab).flat_map(cost => tab.texts(cost))
     == ["+1 salt", "4 tiles closed", "Asha would have to get clear."]
   expect not tab.has_text(css(".scales"), "Bibi")
+}
+
+data Look { record: Record, tile: Text, notice_size: Int }
+
+// For each number of elephants that a dig catches in some random games, the one with the longest
+// notice.
+fn wordiest_looks() -> List<Look> {
+  var looks = Map<Int, Look>()
+  for seed in 0..48 {
+    var rng = random.new(seed)
+    head_start = head_starts[seed / 4 % 4]
+    setup = Setup { site: Site.all[seed % 4], seed: u32(seed), computer: none, head_start }
+    var record = Record { setup }
+    var game = night.replay(record).game
+    while not game.is_over() {
+      notice = wording.warning(Night { kind: :game(setup), turns: [], game }) else ""
+      for move in game.moves() {
+        :dig(_, block) = move else continue
+        caught = forecast.weigh(game, block)?.caught.size else panic("a dig can be weighed")
+        if notice.size > (looks.get(caught)?.notice_size else -1) {
+          looks[caught] = Look { record, tile: grid.name(block), notice_size: notice.size }
+        }
+      }
+
+      chosen = reckless_move(game, edit rng)
+      game = game.after(chosen) else panic("a listed move is allowed")
+      record.moves.push(chosen)
+    }
+  }
+
+  looks.values()
+}
+
+test "the longest notices and warnings fit any upright phone of 360 by 640 or more" {
+  set_time_limit(120s)
+  looks = wordiest_looks()
+  expect looks.size >= 4 and looks.any(look => look.notice_size > 100)
+  for look in looks {
+    for (width, height) in [
+      (360, 640), (375, 667), (430, 640), (480, 720), (640, 700), (768, 900),
+    ] {
+      tab = open_on_phone(look.record, width, height)
+      expect_a_full_look(tab, look.tile, height)
+      tab.close()
+    }
+  }
+}
+
+test "a tap doesn't shift the cave on a page that's scrolled to its end" {
+  set_time_limit(120s)
+  tab = open_on_phone(record_of("D5xD4", Setup { computer: none, head_start: 3 }), 412, 915)
+  for tile in ["D6", "C8", "D6", "G9"] {
+    tab.scroll_by(css("#state"), 0.0, 2000.0)
+    before = tab.bounding_box(cave)
+    touch(tab, tile)
+    expect tab.bounding_box(cave) == before
+  }
+}
+
+test "the invitation comes after the costs on any screen, in a game or a lesson" {
+  set_time_limit(120s)
+  tab = open_on_phone(record_of("D5-E5 I8-J8", Setup { computer: none }), 390, 664)
+  is_lesson = each(false, true)
+  if is_lesson { choose_lesson(tab, :warning) }
+  touch(tab, if is_lesson { "D7" } else { "F5" })
+  expect costs(tab).size == 3 and text(tab, ".scales").ends_with("Tap it again to go ahead.")
+  for (width, height) in [
+    (320, 568), (390, 664), (568, 320), (844, 390), (768, 1024), (1280, 800),
+  ] {
+    tab.resize(width, height)
+    expect_invitation_last(tab)
+  }
 }
