@@ -40,6 +40,12 @@ With a mouse, the cave and the scales can be in sight together if the window is 
 640 by 400. The longest notices and forecasts need about 60 pixels more than the page then has for
 them. If the scales are cut off, aim with the keys and then scroll.
 
+On an upright phone of 360 by 640 or more, a first tap on a dig in a game shows the salt, the tiles
+closed, who would have to get clear and "Tap it again to go ahead." They're all in sight with the cave,
+even under a notice, and the rest of the scales follows. The cave doesn't shift between the two taps. A
+smaller screen, one on its side or a lesson may need scrolling, but the invitation always comes after
+those three.
+
 These must always hold:
 
 - A window that nobody touches never takes back a move or an Undo, however slow it is, in a game or a
@@ -80,8 +86,8 @@ The notice names each elephant that's in danger, and between moves it has a "!" 
 would leave one in danger has a red dot, and the scales say so. For a dig, they name those that it
 would put in danger and that aren't in danger without it.
 
-In round 23, if a dig would bring rubble down, the scales end with "It would fall too late to cost
-Ochre anything." In round 24, while any roof is marked, the notice ends with "No fall can cost Ochre
+In round 23, if a dig would bring rubble down, the list of costs ends with "It would fall too late
+to cost Ochre anything." In round 24, while any roof is marked, the notice ends with "No fall can cost Ochre
 anything now." If the marked roof will never fall, that's the whole notice. Both name the herd whose
 move it is. A notice that ends that way is in calm colors, even if it names the other herd's elephants.
 
@@ -231,6 +237,8 @@ met from the start are only tested.
 - Page tests play by mouse, finger and keys, and read back the score, the warnings, the scales, the
   journal and the canvas's pixels. They cover drags, held keys, reloads, two tabs, a tab that's
   behind, a full or damaged store, undo while the computer is thinking, and sixty window shapes.
+- The longest notices and warnings of 48 random games are measured on six upright touch screens
+  (site/src/phone.tests), at the usual text size.
 - A tab that nobody touches shows each kind of move that the page makes by itself, and saves nothing
   (site/src/untouched.tests). Two real windows are played with one up to six times slower (test/windows.py).
 

@@ -44,6 +44,13 @@ dialog { border-color: var(--edge); background: var(--panel) }
   width: min(100%, (100dvh - 12px - var(--goal-height)) * 1300 / 1080);
 }
 
+/* An upright phone leaves room under the cave for the longest notice, and the top of the scales. */
+@media (orientation: portrait) and (any-pointer: coarse) {
+  .night { gap: 6px; padding-top: 6px }
+  .night > header h1 { font-size: 1rem }
+  .stage { max-width: max(308px, (100svh - 350px) * 1300 / 1080) }
+}
+
 /* A mouse loses its aim if it scrolls, so the cave leaves room for the scales under it. */
 @media (hover: hover) {
   .stage { max-width: max(308px, (100dvh - 400px) * 1300 / 1080) }

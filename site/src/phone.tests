@@ -96,18 +96,21 @@ fn wordiest_looks() -> List<Look> {
   looks.values()
 }
 
+const phones = [(360, 640), (375, 667), (430, 640), (480, 720), (640, 700), (768, 900)]
+
 test "the longest notices and warnings fit any upright phone of 360 by 640 or more" {
   set_time_limit(120s)
   looks = wordiest_looks()
   expect looks.size >= 4 and looks.any(look => look.notice_size > 100)
   for look in looks {
-    for (width, height) in [
-      (360, 640), (375, 667), (430, 640), (480, 720), (640, 700), (768, 900),
-    ] {
-      tab = open_on_phone(look.record, width, height)
+    tab = open_on_phone(look.record, 360, 640)
+    for (width, height) in phones {
+      tab.resize(width, height)
       expect_a_full_look(tab, look.tile, height)
-      tab.close()
+      tab.press("escape")
     }
+
+    tab.close()
   }
 }
 

@@ -63,3 +63,31 @@ strong.loss { color: var(--alarm) }
 @media (hover: none) {
   .touch-only { display: block; color: var(--rose); font-weight: 600 }
 }
+
+/* On an upright phone, what a second tap would cost comes first, and the rest follows the invitation.
+   The height is fixed, since a page that grew shorter could scroll the cave from under the finger. */
+@media (orientation: portrait) and (any-pointer: coarse) {
+  .scales {
+    flex-flow: row wrap;
+    place-content: start center;
+    align-items: baseline;
+    gap: 3px 10px;
+    height: 290px;
+    padding: 7px 10px;
+    overflow-y: auto;
+  }
+
+  .about, .costs { display: contents }
+  .scales > *, #detail, .costs li { order: 2; width: 100% }
+  .scales > h2, #offer { order: 0; width: auto }
+  .scales > .advice { order: 0; min-height: 0 }
+  .scales > .balance, .costs .caught, .scales > .touch-only { order: 1 }
+
+  h2 { font-size: 1rem }
+  #detail { margin-top: 8px }
+
+  .balance { grid-template-columns: 1fr 90px 1fr; align-items: center; column-gap: 6px }
+  .balance svg { grid-area: 1 / 2 }
+  #gain { text-align: end }
+  #loss { text-align: start }
+}

@@ -12,19 +12,19 @@ pub view Scales() {
   <section class="scales" aria-label="Scales" aria-live="polite">
     if controls.aim is some(aim) {
       <h2 id="tile">{wording.tile_title(session.game, aim)}</h2>
-      <p>
+      <p class="about">
         <span id="detail">{wording.tile_detail(session.game, aim)}</span>
         if controls.offer is some(move) {
           <b id="offer">{wording.offer(session.game, move)}</b>
-          <b class="touch-only">"Tap it again to go ahead."</b>
         }
       </p>
     } else {
       <h2>"Weigh a mouthful"</h2>
-      <p>"Point at a block to see what it would bring down."</p>
+      <p class="advice">"Point at a block to see what it would bring down."</p>
     }
     <Balance salt={controls.outlook?.salt else 0} closed={controls.outlook?.tiles_closed else 0}/>
     if controls.outlook is some(outlook) { <Costs outlook={outlook}/> } else { <Legend/> }
+    if controls.offer is not none { <b class="touch-only">"Tap it again to go ahead."</b> }
   </section>
 }
 
@@ -82,7 +82,9 @@ view Costs(outlook: Forecast) {
     }
   </ul>
   <ul class="costs">
-    for cost in wording.costs(session.game, outlook) { <li>{cost}</li> }
+    for cost in wording.costs(session.game, outlook) {
+      <li class.caught={wording.who_is_caught(outlook) == cost}>{cost}</li>
+    }
   </ul>
 }
 

@@ -68,9 +68,7 @@ pub fn costs(game: Game, outlook: Forecast) -> List<Text> {
   var lines = damage(game, outlook)
 
   // Danger depends on when the roof falls, so it's told even if nothing more would be buried.
-  if not outlook.caught.is_empty() {
-    lines.push("{elephants(outlook.caught)} would have to get clear.")
-  }
+  if who_is_caught(outlook) is some(line) { lines.push(line) }
 
   // What a dig cracks now falls with this herd's next move, which is its last.
   if game.round() == game.rounds() - 1 and not outlook.buried.is_empty() {
@@ -78,6 +76,11 @@ pub fn costs(game: Game, outlook: Forecast) -> List<Text> {
   }
 
   lines
+}
+
+pub fn who_is_caught(outlook: Forecast) -> Text? {
+  if outlook.caught.is_empty() { return none }
+  "{elephants(outlook.caught)} would have to get clear."
 }
 
 fn damage(game: Game, outlook: Forecast) -> List<Text> {
