@@ -27,13 +27,25 @@ def tints(window, tiles):
     return {tint(*color(window, tile, 30, 40)) for tile in tiles.split()}
 
 
-def restart_graphics(window):
+def picture(window):
+    """The whole canvas, at five pixels to a tile."""
+    return window.run("""{
+        const copy = new OffscreenCanvas(65, 54).getContext('2d', {willReadFrequently: true});
+        copy.imageSmoothingQuality = 'high';
+        copy.drawImage(document.querySelector('canvas'), 0, 0, 65, 54);
+        [...copy.getImageData(0, 0, 65, 54).data]
+    }""")
+
+
+def restart_graphics(window, meanwhile=lambda: None):
     window.run("""
         window.isRestored = false;
         document.querySelector('canvas').addEventListener('contextrestored', () => isRestored = true)
     """)
     window.browser.send("Browser.crashGpuProcess")
+    meanwhile()
     expect(lambda: window.run("isRestored"), True)
+    time.sleep(1)
 
 
 for reduced_motion in [True, False]:
@@ -46,10 +58,27 @@ for reduced_motion in [True, False]:
         time.sleep(4)  # The dust has to settle.
 
         restart_graphics(window)
-        time.sleep(1)
         assert tints(window, "G3 H4 H5") == {"plain"}, tints(window, "G3 H4 H5")
         for tile in ["G5", "H6"]:
             window.point(tile)
             time.sleep(0.3)
         expect(lambda: tints(window, "F3 E4 E5 F5"), {"amber"})
         expect(lambda: tints(window, "G3 H4 H5"), {"plain"})
+
+# Whatever is kept from frame to frame, and whatever happens while the canvas is away, every part of the
+# picture has to end up as a reload would paint it.
+for name, meanwhile in {
+    "nothing": lambda window: None,
+    "a dig": lambda window: window.press("C6"),
+    "a lesson": lambda window: window.run("document.querySelector('#state button').click()"),
+}.items():
+    with browser() as chromium:
+        window = Window(chromium)
+        window.start()
+        restart_graphics(window)
+        restart_graphics(window, lambda: meanwhile(window))
+        restored = picture(window)
+        window.load()
+        time.sleep(0.5)
+        difference = max(abs(a - b) for a, b in zip(restored, picture(window)))
+        assert difference <= 8, f"after {name}, a pixel is off by {difference} of 255"
