@@ -46,6 +46,9 @@ even under a notice, and the rest of the scales follows. The cave doesn't shift 
 smaller screen, one on its side or a lesson may need scrolling, but the invitation always comes after
 those three.
 
+If the browser's graphics restart, the whole cave repaints by itself within a second of the canvas
+coming back.
+
 These must always hold:
 
 - A window that nobody touches never takes back a move or an Undo, however slow it is, in a game or a
@@ -239,6 +242,7 @@ met from the start are only tested.
   behind, a full or damaged store, undo while the computer is thinking, and sixty window shapes.
 - The longest notices and warnings of 48 random games are measured on six upright touch screens
   (site/src/phone.tests), at the usual text size.
+- Chromium's graphics are crashed, and the picture is compared with a reload's (test/graphics.py).
 - A tab that nobody touches shows each kind of move that the page makes by itself, and saves nothing
   (site/src/untouched.tests). Two real windows are played with one up to six times slower (test/windows.py).
 

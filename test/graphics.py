@@ -24,7 +24,7 @@ def tints(window, tiles):
             return "blank"
         return "plain" if red < 110 else "amber" if green > red * 2 / 3 else "red"
 
-    return {tint(*color(window, tile, 30, 40)) for tile in tiles.split()}
+    return {tint(*color(window, tile, -41, -41)) for tile in tiles.split()}
 
 
 def picture(window):
@@ -58,12 +58,12 @@ for reduced_motion in [True, False]:
         time.sleep(4)  # The dust has to settle.
 
         restart_graphics(window)
-        assert tints(window, "G3 H4 H5") == {"plain"}, tints(window, "G3 H4 H5")
+        assert tints(window, "G3 G4 H4 H5") == {"plain"}, tints(window, "G3 G4 H4 H5")
         for tile in ["G5", "H6"]:
             window.point(tile)
             time.sleep(0.3)
-        expect(lambda: tints(window, "F3 E4 E5 F5"), {"amber"})
-        expect(lambda: tints(window, "G3 H4 H5"), {"plain"})
+        expect(lambda: tints(window, "F3 E4 F4 E5 F5"), {"amber"})
+        expect(lambda: tints(window, "G3 G4 H4 H5"), {"plain"})
 
 # Whatever is kept from frame to frame, and whatever happens while the canvas is away, every part of the
 # picture has to end up as a reload would paint it.

@@ -5,27 +5,31 @@ import ./backdrop
 import ./shapes { Pen }
 import ./space
 
+// When the browser's graphics restart, it gives each canvas back blank. This counts the times.
+var wipes = 0
+
 pub type Easel {
   canvas: HTMLCanvasElement,
   pub readonly pen: Pen,
   spare: HTMLCanvasElement,
   spare_pen: Pen,
-  // What the backdrop on the spare canvas shows.
-  painted: (Terrain, F64)? = none,
+  // What the backdrop on the spare canvas shows, and how many wipes came before it.
+  painted: (Terrain, F64, Int)? = none,
 }
 
 pub fn Easel.new(canvas: HTMLCanvasElement) -> Easel? {
   spare = document.create_element("canvas")
+  spare.on_contextrestored(_ => @wipes += 1)
   Easel { canvas, pen: try canvas.get_context("2d"), spare, spare_pen: try spare.get_context("2d") }
 }
 
 // Starts a frame with the backdrop, and leaves the pen working in the picture's units.
 pub fn Easel.begin(edit self, terrain: Terrain, dawn: F64, tremor: F64) {
   @fit()
-  if @painted != (terrain, dawn) {
+  if @painted != (terrain, dawn, easel.wipes) {
     use_picture_units(@spare_pen)
     backdrop.paint(@spare_pen, terrain, dawn)
-    @painted = (terrain, dawn)
+    @painted = (terrain, dawn, easel.wipes)
   }
 
   use_picture_units(@pen)
