@@ -49,6 +49,7 @@ class Browser:
 
         program = os.environ.get("CHROME_PATH") or shutil.which("chromium") or "google-chrome"
         flags = ["--headless", "--remote-debugging-pipe", f"--user-data-dir={profile}"]
+        flags.append("--blink-settings=primaryHoverType=2,availableHoverTypes=2")  # It has a mouse.
         if os.geteuid() == 0:
             flags.append("--no-sandbox")  # It won't start as root otherwise.
         self.process = subprocess.Popen(
