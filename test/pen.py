@@ -1,5 +1,6 @@
 #!/usr/bin/env python3
 """A pen works as a finger does: once to look, and again to move."""
+import random
 import sys
 import time
 
@@ -10,6 +11,17 @@ from chromium import Window, browser, expect
 def lift_away(window):
     """Takes a pen off the cave, which the page hears as its leaving."""
     window.send("Input.dispatchMouseEvent", type="mouseMoved", pointerType="pen", x=1270, y=5)
+
+
+def touch(window, tile):
+    window.send("Input.dispatchTouchEvent", type="touchStart", touchPoints=[window.place(tile)])
+    window.send("Input.dispatchTouchEvent", type="touchEnd", touchPoints=[])
+
+
+def seen(window):
+    """All that the page says, once it has been drawn."""
+    window.run("new Promise(done => requestAnimationFrame(() => setTimeout(done)))")
+    return window.text("main")
 
 
 def begin(window):
@@ -40,3 +52,23 @@ with browser() as chromium:
     assert "Tap it again" not in window.text(".scales")
     window.press("F5")
     expect(window.score, "6 | Round 2 of 24 | 0")
+
+    # Random taps, between which the pen may hover or lift away. Two on one tile may be a double click.
+    rng = random.Random(1)
+    tiles = "B6 C6 D7 D8 E5 F5 I5 J6 H5 G5".split()
+    taps = [tile for tile in rng.choices(tiles, k=30) for _ in range(rng.choice([1, 2, 2, 3]))]
+    window.start()
+    by_finger = []
+    for tile in taps:
+        touch(window, tile)
+        by_finger.append(seen(window))
+    assert window.run("document.querySelectorAll('[role=log] li').length") >= 6
+
+    window.start()
+    for i, tile in enumerate(taps):
+        if rng.random() < 0.5:
+            window.point(rng.choice([tile, rng.choice(tiles)]), "pen")
+        window.press(tile, "pen", count=rng.choice([1, 2]) if i > 0 and taps[i - 1] == tile else 1)
+        if rng.random() < 0.5:
+            lift_away(window)
+        assert seen(window) == by_finger[i], f"the pen and the finger differ after {taps[:i + 1]}"
