@@ -23,8 +23,9 @@ A click out of the chosen elephant's reach sends the nearest one that can go, an
 first.
 
 Point at any block first, and the scales weigh its salt against the passage that it would close,
-while the map shows where its roof would go. A finger taps once to look and again to move. The arrow
-keys and Enter work too, and **Rules** lists the other keys. Only the arrows repeat when they're held.
+while the map shows where its roof would go. A finger taps once to look and again to move, and so
+does any pen, whether or not it hovers. The arrow keys and Enter work too, and **Rules** lists the other
+keys. Only the arrows repeat when they're held.
 
 **Hint** aims at a good move, **Roof** shows what every tile rests on, and **Undo** takes back your
 last move.
@@ -242,6 +243,7 @@ met from the start are only tested.
   behind, a full or damaged store, undo while the computer is thinking, and sixty window shapes.
 - The longest notices and warnings of 48 random games are measured on six upright touch screens
   (site/src/phone.tests), at the usual text size.
+- An emulated pen is compared with a finger on random taps (test/pen.py). No real pen has been tried.
 - Chromium's graphics are crashed, and the picture is compared with a reload's (test/graphics.py).
 - A tab that nobody touches shows each kind of move that the page makes by itself, and saves nothing
   (site/src/untouched.tests). Two real windows are played with one up to six times slower (test/windows.py).

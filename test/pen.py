@@ -47,6 +47,12 @@ with browser() as chromium:
         expect(window.score, "6 | Round 2 of 24 | 0")
 
     begin(window)
+    window.key("h")
+    window.point("C3", "pen")
+    lift_away(window)
+    assert "Tap it again" in seen(window), "a pen that passed over the cave dropped Hint's aim"
+
+    begin(window)
     window.point("F5")
     expect(lambda: window.text("#gain"), "+6 salt")
     assert "Tap it again" not in window.text(".scales")

@@ -60,22 +60,25 @@ fn spot_of(event: PointerEvent) -> Spot? {
 }
 
 fn hover(event: PointerEvent) {
-  if not event.touch { controls.aim_at(spot_of(event)) }
+  controls.note_pointer(event)
+  if not controls.is_tapping { controls.aim_at(spot_of(event)) }
 }
 
 fn grab(event: PointerEvent) {
-  if event.touch or event.button != 0 { return }
+  controls.note_pointer(event)
+  if controls.is_tapping or event.button != 0 { return }
   if spot_of(event) is some(spot) { controls.grab(spot) }
 }
 
-fn leave(event: PointerEvent) {
+// The event can't say which pointer has left, since Chromium has the mouse leave along with a pen.
+fn leave() {
   controls.let_go()
-  if not event.touch { controls.aim_at(none) }
+  if not controls.is_tapping { controls.aim_at(none) }
 }
 
 fn press_tile(event: PointerEvent) {
   // The second half of a double click would make a second move.
-  is_repeat = event.click_count > 1 and not event.touch
+  is_repeat = event.click_count > 1 and not controls.is_tapping
   sound.wake()
   if not is_repeat and spot_of(event) is some(spot) { controls.press(spot) }
   controls.let_go()
@@ -93,7 +96,7 @@ pub view Board() {
     role="presentation"
     on.pointermove={hover(event)}
     on.pointerdown={grab(event)}
-    on.pointerleave={leave(event)}
+    on.pointerleave={leave()}
     on.click={press_tile(event)}
   >
     <canvas

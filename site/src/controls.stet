@@ -17,6 +17,9 @@ var held: ElephantId? = none
 pub var aim: Spot? = none
 pub var shows_roof = false
 
+// Whether the last pointer on the cave was a finger or a pen. Neither aims by hovering.
+pub var is_tapping = false
+
 pub live leader: ElephantId? = if session.needs_a_person {
   intent.leading(session.game, @picked[Int(session.game.mover())])
 } else {
@@ -52,6 +55,8 @@ pub live slipped_in: Int? = if @is_stumped and session.lesson is some(lesson) {
 } else {
   none
 }
+
+pub fn note_pointer(event: PointerEvent) { @is_tapping = event.touch or event.pen }
 
 pub fn aim_at(spot: Spot?) { @aim = spot }
 
@@ -104,7 +109,7 @@ pub fn suggest() {
 }
 
 // A move is made only once it has been aimed at, so its forecast is always shown first. A mouse
-// aims by hovering, and a finger with its first tap.
+// aims by hovering, and a finger or a pen with its first tap.
 pub fn press(spot: Spot) {
   if session.game.elephant_at(spot) is some(id) { pick(id) }
   if @aim == spot and @offer is some(move) {

@@ -19,7 +19,7 @@ pub view Help(on.close) {
     <h3>"A turn"</h3>
     <p>
       "Walk one elephant up to {stride} tiles, or dig one block beside an elephant. Click an elephant "
-      "to choose it. On a touch screen, tap a tile once to look and again to move."
+      "to choose it. With a finger or a pen, tap a tile once to look and again to move."
     </p>
     <h3>"The roof"</h3>
     <p>

@@ -58,10 +58,10 @@ strong.loss { color: var(--alarm) }
 
 #offer { display: block; color: #f1ebf3; font-weight: 600 }
 
-.touch-only { display: none }
+#invitation { color: var(--rose); font-weight: 600 }
 
-@media (hover: none) {
-  .touch-only { display: block; color: var(--rose); font-weight: 600 }
+@media (hover: hover) {
+  .touch-only { display: none }
 }
 
 /* On an upright phone, what a second tap would cost comes first, and the rest follows the invitation.
@@ -81,7 +81,7 @@ strong.loss { color: var(--alarm) }
   .scales > *, #detail, .costs li { order: 2; width: 100% }
   .scales > h2, #offer { order: 0; width: auto }
   .scales > .advice { order: 0; min-height: 0 }
-  .scales > .balance, .costs .caught, .scales > .touch-only { order: 1 }
+  .scales > .balance, .costs .caught, #invitation { order: 1 }
 
   h2 { font-size: 1rem }
   #detail { margin-top: 8px }

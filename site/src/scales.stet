@@ -23,8 +23,11 @@ pub view Scales() {
       <p class="advice">"Point at a block to see what it would bring down."</p>
     }
     <Balance salt={controls.outlook?.salt else 0} closed={controls.outlook?.tiles_closed else 0}/>
-    if controls.outlook is some(outlook) { <Costs outlook={outlook}/> } else { <Legend/> }
-    if controls.offer is not none { <b class="touch-only">"Tap it again to go ahead."</b> }
+    if controls.outlook is some(outlook) { <Costs outlook={outlook}/> }
+    if controls.offer is not none {
+      <b id="invitation" class.touch-only={not controls.is_tapping}>"Tap it again to go ahead."</b>
+    }
+    if controls.outlook is none { <Legend/> }
   </section>
 }
 
