@@ -1,6 +1,7 @@
 // A tap's look counts only for the position in which it was made.
-import test_tabs { BrowserTab, wait }
-import ./player { open_after, score, text, touch }
+import json
+import test_tabs { BrowserTab, css, wait }
+import ./player { choose_lesson, click, open_after, point, record_of, score, text, touch }
 import ./rules/night { Setup }
 
 with test_tabs
@@ -36,4 +37,96 @@ test "a look doesn't outlast a reply, and Hint's aim takes one tap" {
   tab.tap("Hint")
   touch(tab, "G6")
   expect text(tab, "[role=log] li").starts_with("Asha walks to G6.")
+}
+
+type Aim = tap | hint | keys | mouse
+
+type Between =
+  | nothing
+  | roof
+  | new_game
+  | undo
+  | reply
+  | lesson
+  | other_tab
+  | other_tab_and_back
+  | other_tab_unheard
+
+// Everyone is back where they began, and Ochre is to move.
+const opening = "D8-C8 I8-J8 C8-D8 J8-I8"
+
+// Returns the tile, which Asha can walk to whatever comes between.
+fn take_aim(tab: BrowserTab, aim: Aim) -> Text {
+  match aim {
+    :tap => touch(tab, "E5")
+    :hint => tab.press("h")
+    :keys => tab.press("right")
+    :mouse => point(tab, "E5")
+  }
+
+  text(tab, "#tile").cut_last(' ').1 else panic("the scales name the tile")
+}
+
+fn save_elsewhere(tab: BrowserTab, moves: Str, is_heard: Bool = true) {
+  tab.store(:local, "salt-cave", json.encode(record_of(moves, Setup {})), is_heard: is_heard)
+}
+
+// Only keys are pressed where they'll do, so that a mouse stays on its tile.
+fn let_happen(tab: BrowserTab, between: Between) {
+  match between {
+    :nothing | :reply => wait(3s)
+    :roof => tab.press("r")
+    :new_game => start_again(tab)
+    :undo => tab.press("u")
+    :lesson => {
+      choose_lesson(tab, :walk)
+      tab.tap("Back to my game")
+    }
+    :other_tab => save_elsewhere(tab, "")
+    :other_tab_and_back => for moves in ["", opening] { save_elsewhere(tab, moves) }
+    :other_tab_unheard => {
+      save_elsewhere(tab, "", is_heard: false)
+      tab.press("u")
+    }
+  }
+}
+
+fn does_tap_move(tab: BrowserTab, tile: Str) -> Bool {
+  lines = tab.count(css("[role=log] li"))
+  is_invited = tab.is_visible("Tap it again to go ahead.")
+  touch(tab, tile)
+  has_moved = tab.count(css("[role=log] li")) > lines
+  expect has_moved or not is_invited
+  has_moved
+}
+
+test "however a tile was aimed at, one tap moves there just if the position has stayed" {
+  set_time_limit(120s)
+  between = each(Between.all)
+  aim = each(Aim.all.filter(aim => aim != :hint or between != :reply))
+  tab = open_after(opening, setup: Setup {})
+  tab.set_frame_rate(1)
+  if between == :reply { click(tab, "C6") }
+  tile = take_aim(tab, aim)
+  let_happen(tab, between)
+  if between is not :nothing | :roof { expect not does_tap_move(tab, tile) }
+  expect does_tap_move(tab, tile)
+}
+
+test "a mouse or the keys keep their aim when the position changes" {
+  set_time_limit(120s)
+  between = each(Between.undo, Between.reply, Between.other_tab)
+  aim = each(Aim.keys, Aim.mouse)
+  tab = open_after(opening, setup: Setup {})
+  if between == :reply { click(tab, "C6") }
+  _ = take_aim(tab, aim)
+  let_happen(tab, between)
+  if aim == :keys {
+    tab.press("enter")
+  } else {
+    tab.pointer_down()
+    tab.pointer_up()
+  }
+
+  expect text(tab, "[role=log] li").starts_with("Asha walks to E5.")
 }
