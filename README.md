@@ -27,6 +27,10 @@ while the map shows where its roof would go. A finger taps once to look and agai
 does any pen, whether or not it hovers. The arrow keys and Enter work too, and **Rules** lists the other
 keys. Only the arrows repeat when they're held.
 
+A tap's look counts only for the position in which it was made. After a new game, an Undo, a reply or a
+change from another window, the next tap looks again. A tile that Hint has aimed at in this position takes
+one tap.
+
 **Hint** aims at a good move, **Roof** shows what every tile rests on, and **Undo** takes back your
 last move.
 
@@ -55,6 +59,7 @@ These must always hold:
 - A window that nobody touches never takes back a move or an Undo, however slow it is, in a game or a
   lesson. Two windows that are pressed at almost the same instant may still lose a press, since browsers
   have no lock on their storage.
+- A finger or a pen moves only to a tile that has already been aimed at in the same position.
 
 ## The rules
 
@@ -243,6 +248,7 @@ met from the start are only tested.
   behind, a full or damaged store, undo while the computer is thinking, and sixty window shapes.
 - The longest notices and warnings of 48 random games are measured on six upright touch screens
   (site/src/phone.tests), at the usual text size.
+- A tap is tried after each way of aiming and each kind of change (site/src/looks.tests).
 - An emulated pen is compared with a finger on random taps (test/pen.py). No real pen has been tried.
 - Chromium's graphics are crashed, and the picture is compared with a reload's (test/graphics.py).
 - A tab that nobody touches shows each kind of move that the page makes by itself, and saves nothing

@@ -80,7 +80,10 @@ fn press_tile(event: PointerEvent) {
   // The second half of a double click would make a second move.
   is_repeat = event.click_count > 1 and not controls.is_tapping
   sound.wake()
-  if not is_repeat and spot_of(event) is some(spot) { controls.press(spot) }
+  if not is_repeat and spot_of(event) is some(spot) {
+    if controls.is_tapping { controls.tap(spot) } else { controls.press(spot) }
+  }
+
   controls.let_go()
 }
 

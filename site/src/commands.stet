@@ -71,7 +71,6 @@ pub fn run(action: Action) {
 }
 
 fn look_afresh() {
-  // An aim from another position would let a finger move with one tap.
   controls.aim_at(none)
 
   // A phone may have been scrolled down to the toolbar.

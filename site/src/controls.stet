@@ -17,6 +17,10 @@ var held: ElephantId? = none
 pub var aim: Spot? = none
 pub var shows_roof = false
 
+// An aim lasts through a change of position, but a tap counts on it only until then.
+var changes_at_aim = 0
+pub live is_aim_fresh = @changes_at_aim == session.changes
+
 // Whether the last pointer on the cave was a finger or a pen. Neither aims by hovering.
 pub var is_tapping = false
 
@@ -58,7 +62,10 @@ pub live slipped_in: Int? = if @is_stumped and session.lesson is some(lesson) {
 
 pub fn note_pointer(event: PointerEvent) { @is_tapping = event.touch or event.pen }
 
-pub fn aim_at(spot: Spot?) { @aim = spot }
+pub fn aim_at(spot: Spot?) {
+  @aim = spot
+  @changes_at_aim = session.changes
+}
 
 pub fn toggle_roof() { @shows_roof = not @shows_roof }
 
@@ -66,7 +73,7 @@ pub fn pick(id: ElephantId) { @picked[Int(herds.herd_of(id))] = id }
 
 // Picking an elephant as soon as it's pressed lets a mouse drag it to where it should go.
 pub fn grab(spot: Spot) {
-  @aim = spot
+  aim_at(spot)
   @held = session.game.elephant_at(spot)
   if @held is some(id) { pick(id) }
 }
@@ -78,7 +85,7 @@ pub fn pick_next() {
   able = herds.everyone.filter(id => session.game.can_act(id))
   next = able.first_where(id => id > current) else able[0]
   pick(next)
-  @aim = session.game.elephants[next].spot
+  aim_at(session.game.elephants[next].spot)
 }
 
 // With nothing aimed at, the step is taken from the leading elephant.
@@ -86,7 +93,7 @@ pub fn move_aim(across: Int, down: Int) {
   from = @aim else session.game.elephants[@leader else 0].spot
   x = (grid.column(from) + across).clamp(1, grid.columns - 2)
   y = (grid.row(from) + down).clamp(1, grid.rows - 1)
-  @aim = grid.spot_at(x, y)
+  aim_at(grid.spot_at(x, y))
 }
 
 // Aims at the move that the strongest opponent would make, or in a lesson at one that keeps its
@@ -101,9 +108,9 @@ pub fn suggest() {
 
   if move is some(:walk(id, spot) | :dig(id, spot)) {
     pick(id)
-    @aim = spot
+    aim_at(spot)
   } else {
-    @aim = none
+    aim_at(none)
     @is_stumped = true
   }
 }
@@ -115,8 +122,13 @@ pub fn press(spot: Spot) {
   if @aim == spot and @offer is some(move) {
     if move.elephant() is some(id) { pick(id) }
     session.play(move)
-    @aim = none
+    aim_at(none)
   } else {
-    @aim = spot
+    aim_at(spot)
   }
+}
+
+pub fn tap(spot: Spot) {
+  if not @is_aim_fresh { aim_at(none) }
+  press(spot)
 }

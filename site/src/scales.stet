@@ -24,7 +24,7 @@ pub view Scales() {
     }
     <Balance salt={controls.outlook?.salt else 0} closed={controls.outlook?.tiles_closed else 0}/>
     if controls.outlook is some(outlook) { <Costs outlook={outlook}/> }
-    if controls.offer is not none {
+    if controls.offer is not none and controls.is_aim_fresh {
       <b id="invitation" class.touch-only={not controls.is_tapping}>"Tap it again to go ahead."</b>
     }
     if controls.outlook is none { <Legend/> }

@@ -21,6 +21,9 @@ live saved = Kept { game: @saved_game.value, progress: @saved_progress.value }
 // start.
 var shown = @saved.answered()
 
+// It goes up with every change to what's shown, even one that leads back to the same position.
+pub var changes = 0
+
 // The player's game, even while it's set aside.
 pub live own_setup = @shown.game.setup
 pub live own_night = night.replay(@shown.game)
@@ -66,7 +69,12 @@ fn save(change: kept.Change) {
     @saved_progress.change(it => if it == last.progress { it = next.progress })
   }
 
-  @shown = @saved
+  show(@saved)
+}
+
+fn show(take next: Kept) {
+  @shown = next
+  @changes += 1
 }
 
 // Returns whether this tab had fallen behind another.
@@ -78,10 +86,11 @@ fn catch_up() -> Bool {
 }
 
 fn follow_another_tab() {
-  @shown = @saved
+  var next = @saved
 
   // That tab may have seen its lesson end already, so a press here has to keep the tick.
-  if @lesson is not none { @shown.progress.passed = @saved.answered().progress.passed }
+  if next.progress.open is not none { next.progress.passed = next.answered().progress.passed }
+  show(next)
 }
 
 task reply {
@@ -89,5 +98,5 @@ task reply {
   restart on @shown
 
   await sleep((@playback?.duration() else 0s) + pause_before_a_reply)
-  if not catch_up() and @shown.after_automatic_move() is some(next) { @shown = next }
+  if not catch_up() and @shown.after_automatic_move() is some(next) { show(next) }
 }
