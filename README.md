@@ -10,12 +10,6 @@ and Ochre can be given a head start.
 
 It's written in Stet, whose pages are experimental. It has only been tried in Chromium.
 
-## Open question
-
-- **Should roof that cracks early in a head start turn red before round 1?** The ticket shows only a
-  crack made by the last extra move. Today every such mark stays amber until round 1, so that Slate gets
-  its move before the fall, and "The red roof falls after this move" is always true.
-
 ## Playing
 
 Click a dot to walk there, or a marked block to dig it. Click or drag an elephant to choose who goes.
@@ -114,7 +108,8 @@ and is remembered as the cave is. Lessons never have one.
 - They have the usual scales, Hint and journal lines, and Undo takes back one at a time. The clock counts
   them down, and the result says how many there were.
 - They crack pillars as usual, but bring no fall nearer, since Slate hasn't had its move. Whatever they
-  mark stays amber, turns red with Ochre's move in round 1, and falls with Slate's.
+  mark stays amber, turns red with Ochre's move in round 1, and falls with Slate's. That holds even if the
+  cracks add up and endanger all of Slate.
 - A head start survives a reload and a lesson, and tabs share it.
 
 These must always hold:

@@ -1,5 +1,8 @@
 # Reviews
 
+Both bugs below have since been fixed, as have the finger's old aim, the phone's hidden warning and the
+pen's single tap. The head start's cracks were settled as built. README.md has the rules.
+
 ## 2027-01-09, at b35ff41
 
 One bug, which needs a second, slower tab. None was found in the rules or the head start.

@@ -139,6 +139,13 @@ test "an earlier crack stays amber until round 1" {
   expect text(tab, "#warning") == "The red roof falls after this move. Asha is in danger."
 }
 
+test "so do cracks that add up to endanger all of Slate" {
+  moves = "B8-D8 E7xF7 E7-G5 G5xG4 G5xG6 G5-I6 I6xI5 I6xI7 I6-G4"
+  tab = open_after(moves, setup: Setup { site: :makingeny, computer: none, head_start: 9 })
+  expect text(tab, "#round, #warning")
+    == "Round 1 of 24 | The amber roof falls once both herds have moved. Tembo, Pili and Zuri are in danger."
+}
+
 test "a head start survives a reload, a lesson and a canceled new game, and tabs share it" {
   set_time_limit(120s)
   tab = open_page()
