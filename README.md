@@ -149,6 +149,7 @@ afresh. While the game has no moves and no lesson has been passed, "Start with a
 - The game is set aside during a lesson, and nobody moves in it. "Back to my game" closes the lesson. So
   does a new game, with the usual warning if the game set aside is under way.
 - The open lesson, its moves and the ticks survive a reload, and tabs share them as they share the game.
+  After Asha's last move, another tab has the tick at once, without the pause before Slate's last turn.
 
 These must always hold:
 
@@ -250,7 +251,7 @@ met from the start are only tested.
   (site/src/untouched.tests). Two real windows are played with one up to six times slower (test/windows.py).
 
 The compiler checks that a game or a lesson is saved only by way of a press on the cave, a command or
-**New**. The timer for Slate's reply has no way to save.
+**New**. That no timer runs a command is only tested.
 
 Two things are checked at run time: that a cave can stand when a game starts in it, and the guards on
 indexes and sums.
@@ -266,6 +267,9 @@ tried with a screen reader, and the focus ring in the list of lessons was only c
 | paint/ | The canvas. scene.stet paints a frame, and playback.stet times a turn's animation. |
 | session.stet, controls.stet, commands.stet | The saved game and lessons, what's aimed at, and the keys. |
 | The rest | The views, their words and the sound. |
+
+The scripts in test/ drive a real Chromium, for what a page test can't do. They need Python 3, and
+`stet test --scripts` runs them.
 
 A saved game is just its setup and its moves, so changing a map or a rule changes the games that people
 have saved. A replay stops, without saying so, at the first move that's no longer allowed. night.tests
