@@ -1,6 +1,7 @@
-import test_tabs { css, open_tab, wait }
-import ./player { click, open_after, point, score, touch }
+import test_tabs { css, wait }
+import ./player { click, open_after, open_page, point, score, touch }
 import ./rules/night { Setup }
+import ./slots { store }
 
 with test_tabs
 
@@ -60,8 +61,7 @@ test "a reload keeps the game, even while the computer is thinking" {
 
 test "two tabs share one game, and the computer replies only once" {
   first = open_after("", setup: Setup {})
-  second = open_tab("/")
-  second.set_frame_rate(5)
+  second = open_page(frame_rate: 5)
   click(first, "C6")
   wait(6s)
   expect score(first) == score(second) and second.is_visible("Round 2 of 24")
@@ -70,7 +70,7 @@ test "two tabs share one game, and the computer replies only once" {
 
 test "a saved game that can't be read gives way to a new one" {
   tab = open_after("B6xC6")
-  tab.store(:local, "salt-cave", `{"moves": [{"dig": [9, 999]}]}`)
+  store(tab, :game, `{"moves": [{"dig": [9, 999]}]}`)
   tab.reload()
   expect score(tab) == "0 | Round 1 of 24 | 0"
 }
@@ -95,7 +95,7 @@ test "moves that couldn't be saved are saved with the next one that can" {
 test "a game can be played over a saved one that's unreadable, or has a move that isn't allowed" {
   for damaged in [`{"moves": 7}`, `{"moves": ["wait"]}`] {
     tab = open_after("")
-    tab.store(:local, "salt-cave", damaged)
+    store(tab, :game, damaged)
     click(tab, "C6")
     tab.reload()
     expect player.text(tab, "#fed-ochre") == "3"

@@ -1,7 +1,7 @@
 // Holds every sign of danger to what the slow model does, as random games come to their end.
 import random { Rng }
 import test_tabs
-import ./player { alarms, open_saved, red_dots }
+import ./player { alarms, open_page, red_dots }
 import ./rules/forecast
 import ./rules/game { Game, HeadStart, Move }
 import ./rules/herds { ElephantId }
@@ -139,7 +139,7 @@ test "in the last rounds, the alarms and the red dots show just who is in danger
     for position in ending(maps.start(setup.site, seed), 42, edit rng) {
       (game, model) = (position.game, position.model)
       if game.cave.is_calm() { continue }
-      tab = open_saved(Record { setup, moves: position.moves })
+      tab = open_page(game: Record { setup, moves: position.moves }, frame_rate: 5)
       endangered = model.in_danger_after(:wait).map(id => game.elephants[id].spot)
       expect alarms(tab, names(game.elephants.map(it => it.spot))) == names(endangered)
 

@@ -2,10 +2,10 @@
 import json
 import test_tabs { BrowserTab, css, wait }
 import ./player {
-  Tint, choose_lesson, click, color, open_after, open_page, point, record_of, score, text, tint,
-  verdict,
+  Tint, choose_lesson, click, color, open_after, open_page, point, score, text, tint, verdict,
 }
 import ./rules/night { Setup }
+import ./slots { record_of, store, stored }
 
 with test_tabs
 
@@ -171,10 +171,9 @@ test "a head start survives a reload, a lesson and a canceled new game, and tabs
 test "a tab that's behind in a head start only catches up, and spends none of its moves" {
   tab = open_after("B6xC6", setup: three_ahead)
   newer = json.encode(record_of("B6xC6 D8xD7", three_ahead))
-  tab.store(:local, "salt-cave", newer, is_heard: false)
+  store(tab, :game, newer, is_heard: false)
   play(tab, "D5-E5")
-  expect tab.stored(:local, "salt-cave") == newer
-    and score(tab) == "6 | Head start: 1 move left | 0"
+  expect stored(tab, :game) == newer and score(tab) == "6 | Head start: 1 move left | 0"
 }
 
 test "with 9 extra moves, Ochre has 33 turns to Slate's 24, and the result says why" {
@@ -195,7 +194,7 @@ fn open_old_game(more_moves: Str) -> BrowserTab {
   tab = open_page()
   setup = `{"site":"kitum","seed":0,"computer":"calf"}`
   moves = `{"walk":[0,75]},{"walk":[3,78]}` + more_moves
-  tab.store(:local, "salt-cave", "\{\"setup\":{setup},\"moves\":[{moves}]}")
+  store(tab, :game, "\{\"setup\":{setup},\"moves\":[{moves}]}")
   tab.reload()
   tab
 }

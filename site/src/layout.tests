@@ -1,6 +1,6 @@
 // What can be seen at once, in windows of different shapes.
-import test_tabs { BrowserTab, css, open_blank_tab }
-import ./player { choose_lesson, lead, open_after, open_page, point }
+import test_tabs { BrowserTab, css }
+import ./player { choose_lesson, lead, open_after, open_on_phone, open_page, point }
 import ./rules/night { Setup }
 
 with test_tabs
@@ -21,10 +21,7 @@ const heights = [320, 400, 600, 700, 850, 1100]
 
 test "the cave fits any window, and is never narrower than on a small phone" {
   set_time_limit(120s)
-  tab = open_blank_tab()
-  if each(false, true) { tab.add_touch_screen() }
-  tab.set_frame_rate(1)
-  tab.visit("/")
+  tab = open_page(has_touch_screen: each(false, true), frame_rate: 1)
   for width in widths {
     for height in heights {
       tab.resize(width, height)
@@ -71,11 +68,7 @@ fn is_in_sight(tab: BrowserTab, selector: Str, height: Int) -> Bool {
 test "on a phone, a lesson opens with its goal and its cave in sight, and a hint can be read" {
   set_time_limit(120s)
   (width, height) = each((320, 568), (390, 700), (568, 320), (667, 375), (844, 390))
-  tab = open_blank_tab()
-  tab.add_touch_screen()
-  tab.set_frame_rate(1)
-  tab.resize(width, height)
-  tab.visit("/")
+  tab = open_on_phone((width, height))
   choose_lesson(tab, :rival)
   expect is_in_sight(tab, "#goal", height) and is_in_sight(tab, "canvas", height)
   expect not tab.overflows_horizontally(css("html"))

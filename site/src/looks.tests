@@ -1,8 +1,8 @@
 // A tap's look counts only for the position in which it was made.
-import json
 import test_tabs { BrowserTab, css, wait }
-import ./player { choose_lesson, click, open_after, point, record_of, score, text, touch }
+import ./player { choose_lesson, click, open_after, point, score, text, touch }
 import ./rules/night { Setup }
+import ./slots { record_of, store_game }
 
 with test_tabs
 
@@ -68,7 +68,7 @@ fn take_aim(tab: BrowserTab, aim: Aim) -> Text {
 }
 
 fn save_elsewhere(tab: BrowserTab, moves: Str, is_heard: Bool = true) {
-  tab.store(:local, "salt-cave", json.encode(record_of(moves, Setup {})), is_heard: is_heard)
+  store_game(tab, record_of(moves, Setup {}), is_heard: is_heard)
 }
 
 // Only keys are pressed where they'll do, so that a mouse stays on its tile.

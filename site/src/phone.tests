@@ -1,13 +1,14 @@
 // What a finger's first tap on a dig brings into sight.
 import random
 import test_tabs { BoundingBox, BrowserTab, css }
-import ./player { choose_lesson, open_on_phone, record_of, score, text, touch }
+import ./player { choose_lesson, open_on_phone, score, text, touch }
 import ./rules/forecast
 import ./rules/game { head_starts }
 import ./rules/grid
 import ./rules/maps { Site }
 import ./rules/model { reckless_move }
 import ./rules/night { Night, Record, Setup }
+import ./slots { record_of }
 import ./wording
 
 with test_tabs
@@ -47,7 +48,7 @@ fn expect_a_full_look(tab: BrowserTab, tile: Str, height: Int) {
 test "a phone shows what F5 costs before it invites a second tap" {
   set_time_limit(120s)
   (width, height) = each((360, 640), (390, 664), (412, 780), (320, 568))
-  tab = open_on_phone(record_of("D5-E5 I8-J8", Setup { computer: none }), width, height)
+  tab = open_on_phone((width, height), game: record_of("D5-E5 I8-J8", Setup { computer: none }))
   if height >= 640 { expect_a_full_look(tab, "F5", height) } else { touch(tab, "F5") }
   expect_invitation_last(tab)
   expect costs(tab).flat_map(cost => tab.texts(cost))
@@ -57,7 +58,7 @@ test "a phone shows what F5 costs before it invites a second tap" {
 }
 
 test "so it does under a head start's notice" {
-  tab = open_on_phone(record_of("D5xD4", Setup { computer: none, head_start: 3 }), 360, 640)
+  tab = open_on_phone((360, 640), game: record_of("D5xD4", Setup { computer: none, head_start: 3 }))
   expect_a_full_look(tab, "D6", 640)
   expect text(tab, "#warning") == "The amber roof falls once both herds have moved."
   expect costs(tab).flat_map(cost => tab.texts(cost))
@@ -103,7 +104,7 @@ test "the longest notices and warnings fit any upright phone of 360 by 640 or mo
   looks = wordiest_looks()
   expect looks.size >= 4 and looks.any(look => look.notice_size > 100)
   for look in looks {
-    tab = open_on_phone(look.record, 360, 640)
+    tab = open_on_phone((360, 640), game: look.record)
     for (width, height) in phones {
       tab.resize(width, height)
       expect_a_full_look(tab, look.tile, height)
@@ -116,7 +117,7 @@ test "the longest notices and warnings fit any upright phone of 360 by 640 or mo
 
 test "a tap doesn't shift the cave on a page that's scrolled to its end" {
   set_time_limit(120s)
-  tab = open_on_phone(record_of("D5xD4", Setup { computer: none, head_start: 3 }), 412, 915)
+  tab = open_on_phone((412, 915), game: record_of("D5xD4", Setup { computer: none, head_start: 3 }))
   for tile in ["D6", "C8", "D6", "G9"] {
     tab.scroll_by(css("#state"), 0.0, 2000.0)
     before = tab.bounding_box(cave)
@@ -127,7 +128,7 @@ test "a tap doesn't shift the cave on a page that's scrolled to its end" {
 
 test "the invitation comes after the costs on any screen, in a game or a lesson" {
   set_time_limit(120s)
-  tab = open_on_phone(record_of("D5-E5 I8-J8", Setup { computer: none }), 390, 664)
+  tab = open_on_phone((390, 664), game: record_of("D5-E5 I8-J8", Setup { computer: none }))
   is_lesson = each(false, true)
   if is_lesson { choose_lesson(tab, :warning) }
   touch(tab, if is_lesson { "D7" } else { "F5" })

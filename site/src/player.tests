@@ -3,54 +3,39 @@ import json
 import test_tabs { BrowserTab, TestColor, becomes_true, css, open_blank_tab, wait }
 import ./rules/game { Move }
 import ./rules/grid
+import ./rules/kept { Progress }
 import ./rules/lessons { Lesson }
 import ./rules/night { Record, Setup }
 import ./rules/sketch
+import ./slots { record_of, store_game, store_progress, stored }
 
 const cave = css("canvas")
 
-// The saved game that has moves such as "D5-E5 I5xI4".
-pub fn record_of(moves: Str, setup: Setup) -> Record {
-  var record = Record { setup }
-  for written in moves.words() {
-    record.moves.push(sketch.move_in(night.replay(record).game, written))
-  }
-
-  expect night.replay(record).turns.size == record.moves.size
-  record
+// Opens a tab, after storing any `game` and `progress`. Fewer frames make a test's waits quicker.
+pub fn open_page(
+  game: Record? = none,
+  progress: Progress? = none,
+  size: (Int, Int) = (1280, 800),
+  has_touch_screen: Bool = false,
+  frame_rate: Int = 2,
+) -> BrowserTab {
+  tab = open_blank_tab()
+  if has_touch_screen { tab.add_touch_screen() }
+  tab.resize(size.0, size.1)
+  tab.set_frame_rate(frame_rate)
+  if game is some(record) { store_game(tab, record) }
+  if progress is some(lessons) { store_progress(tab, lessons) }
+  tab.visit("/")
+  tab
 }
 
 // Opens the page after some moves, in Kitum for two people unless `setup` says otherwise.
 pub fn open_after(moves: Str, setup: Setup = Setup { computer: none }) -> BrowserTab {
-  open_saved(record_of(moves, setup))
+  open_page(game: record_of(moves, setup), frame_rate: 5)
 }
 
-pub fn open_saved(record: Record) -> BrowserTab {
-  tab = open_blank_tab()
-  tab.resize(1280, 800)
-  tab.set_frame_rate(5)
-  tab.store(:local, "salt-cave", json.encode(record))
-  tab.visit("/")
-  tab
-}
-
-// Opens a saved game on a touch screen of this size.
-pub fn open_on_phone(record: Record, width: Int, height: Int) -> BrowserTab {
-  tab = open_blank_tab()
-  tab.add_touch_screen()
-  tab.resize(width, height)
-  tab.set_frame_rate(1)
-  tab.store(:local, "salt-cave", json.encode(record))
-  tab.visit("/")
-  tab
-}
-
-pub fn open_page() -> BrowserTab {
-  tab = open_blank_tab()
-  tab.resize(1280, 800)
-  tab.set_frame_rate(2)
-  tab.visit("/")
-  tab
+pub fn open_on_phone(size: (Int, Int), game: Record? = none) -> BrowserTab {
+  open_page(game: game, size: size, has_touch_screen: true, frame_rate: 1)
 }
 
 pub fn choose_lesson(tab: BrowserTab, lesson: Lesson) {
@@ -119,7 +104,7 @@ pub fn score(tab: BrowserTab) -> Text { text(tab, "#fed-ochre, #fed-slate, #roun
 pub fn tone(tab: BrowserTab) -> Text? { tab.attribute(css("#warning"), "class") }
 
 pub fn last_move(tab: BrowserTab) -> Move? {
-  record = try json.try_decode<Record>(try tab.stored(:local, "salt-cave"))
+  record = try json.try_decode<Record>(try stored(tab, :game))
   record.moves.last()
 }
 

@@ -1,8 +1,9 @@
 import json
 import test_tabs { BrowserTab, css, wait }
-import ./player { click, last_move, open_after, record_of, score }
+import ./player { click, last_move, open_after, score }
 import ./rules/opponent { Level }
 import ./rules/sketch
+import ./slots { record_of, store, stored }
 import ./story
 
 with test_tabs
@@ -46,15 +47,14 @@ test "a hint is the Matriarch's move" {
   expect last_move(tab) == reply_of(:matriarch)
 }
 
-// A tab that's frozen in the background doesn't hear what another one saves.
 test "a tab that was left while the computer was thinking doesn't undo the moves made since" {
   tab = open_after("", setup: Setup {})
   click(tab, "E5")
   tab.hide()
   newer = json.encode(record_of("D5-E5 I5xI4 E5xF5 K6xJ6", Setup {}))
-  tab.store(:local, "salt-cave", newer, is_heard: false)
+  store(tab, :game, newer, is_heard: false)
   wait(3s)
-  expect tab.stored(:local, "salt-cave") == newer
+  expect stored(tab, :game) == newer
 }
 
 type Change = reply | move | undo | new_game
@@ -65,7 +65,7 @@ test "whatever a tab that's behind tries, it catches up and keeps the newer game
   tab = open_after("", setup: setup)
   click(tab, "E5")
   newer = json.encode(record_of("D5-E5 I5xI4 E5xF5 K6xJ6", setup))
-  tab.store(:local, "salt-cave", newer, is_heard: false)
+  store(tab, :game, newer, is_heard: false)
   match change {
     :reply => wait(2s)
     :move => click(tab, "L6")
@@ -73,5 +73,5 @@ test "whatever a tab that's behind tries, it catches up and keeps the newer game
     :new_game => for control in ["New", "Enter the cave"] { tab.click(control) }
   }
 
-  expect tab.stored(:local, "salt-cave") == newer and score(tab) == "6 | Round 3 of 24 | 4"
+  expect stored(tab, :game) == newer and score(tab) == "6 | Round 3 of 24 | 4"
 }

@@ -1,24 +1,20 @@
 // The game, the open lesson and the ticks, across reloads and tabs.
-import json
 import test_tabs { BrowserTab, css, wait }
 import ./player {
-  choose_lesson, click, lead, open_after, open_page, point, record_of, score, text, ticked, verdict,
+  choose_lesson, click, lead, open_after, open_page, point, score, text, ticked, verdict,
 }
 import ./rules/kept { Attempt, Progress }
 import ./rules/lessons { Lesson }
 import ./rules/night { Setup }
+import ./slots { Slot, record_of, store, store_game, store_progress, stored }
 
 with test_tabs
-
-fn stored(tab: BrowserTab) -> List<Text?> {
-  ["salt-cave", "salt-cave-lessons"].map(key => tab.stored(:local, key))
-}
 
 test "the game waits through a lesson, a reload and a canceled new game, and then goes on" {
   set_time_limit(120s)
   tab = open_page()
   click(tab, "E5")
-  set_aside = tab.stored(:local, "salt-cave")
+  set_aside = stored(tab, :game)
   choose_lesson(tab, :warning)
   lead(tab, "C7xD7")
   tab.reload()
@@ -31,7 +27,7 @@ test "the game waits through a lesson, a reload and a canceled new game, and the
   }
 
   wait(3s)
-  expect tab.stored(:local, "salt-cave") == set_aside
+  expect stored(tab, :game) == set_aside
   tab.click("Back to my game")
   point(tab, "E5")
   expect text(tab, "#round, #tile") == "Round 1 of 24 | Asha at E5"
@@ -64,6 +60,8 @@ test "two tabs take turns at one lesson, and Tembo answers each move once" {
   }
 }
 
+fn all_stored(tab: BrowserTab) -> List<Text?> { Slot.all.map(slot => stored(tab, slot)) }
+
 type Try = reply | move | undo | new_game | other_lesson | leave
 
 fn attempt(tab: BrowserTab, what: Try) {
@@ -81,10 +79,10 @@ fn attempt(tab: BrowserTab, what: Try) {
 fn expect_only_to_catch_up(tab: BrowserTab, what: Try) {
   if what != :reply { wait(3s) }
   newer = Progress { open: Attempt { lesson: :roof }, passed: [Lesson.walk] }
-  tab.store(:local, "salt-cave-lessons", json.encode(newer), is_heard: false)
-  before = stored(tab)
+  store_progress(tab, newer, is_heard: false)
+  before = all_stored(tab)
   attempt(tab, what)
-  expect stored(tab) == before and text(tab, "#title") == "What holds the roof"
+  expect all_stored(tab) == before and text(tab, "#title") == "What holds the roof"
 }
 
 test "a tab that hasn't heard that the game was set aside doesn't move in it" {
@@ -107,10 +105,10 @@ test "a tab that's behind in the lessons loses neither the tick nor the newer le
 test "a tab that's behind in the game set aside doesn't replace it" {
   tab = open_page()
   choose_lesson(tab, :walk)
-  tab.store(:local, "salt-cave", json.encode(record_of("D5-E5", Setup {})), is_heard: false)
-  before = stored(tab)
+  store_game(tab, record_of("D5-E5", Setup {}), is_heard: false)
+  before = all_stored(tab)
   attempt(tab, :new_game)
-  expect stored(tab) == before
+  expect all_stored(tab) == before
 }
 
 test "a tick that couldn't be saved is saved with the next lesson" {
@@ -128,8 +126,8 @@ test "a tick that couldn't be saved is saved with the next lesson" {
 test "a game that was saved before there were lessons opens, even if the lessons can't be read" {
   tab = open_page()
   setup = `{"site":"kitum","seed":0,"computer":null}`
-  tab.store(:local, "salt-cave", `{"setup":` + setup + `,"moves":[{"dig":[1,87]}]}`)
-  if each(false, true) { tab.store(:local, "salt-cave-lessons", `{"open": 7}`) }
+  store(tab, :game, `{"setup":` + setup + `,"moves":[{"dig":[1,87]}]}`)
+  if each(false, true) { store(tab, :progress, `{"open": 7}`) }
   tab.reload()
   expect score(tab) == "3 | Round 1 of 24 | 0"
 }

@@ -1,13 +1,12 @@
 // A tab that saves nothing can take nothing back, however far behind it is.
 import json
-import test_tabs { BrowserTab, css, open_blank_tab, wait }
-import ./player {
-  choose_lesson, click, lead, open_after, open_page, record_of, score, text, ticked,
-}
+import test_tabs { BrowserTab, css, wait }
+import ./player { choose_lesson, click, lead, open_after, open_page, score, text, ticked }
 import ./rules/kept { Attempt, Kept, Progress }
 import ./rules/lessons { Lesson }
 import ./rules/night { Record, Setup }
 import ./rules/sketch
+import ./slots { record_of, store_game, store_progress, stored }
 
 with test_tabs
 
@@ -36,36 +35,32 @@ fn Due.kept(self) -> Kept {
   }
 }
 
-fn store(tab: BrowserTab, kept: Kept) {
-  tab.store(:local, "salt-cave", json.encode(kept.game))
-  tab.store(:local, "salt-cave-lessons", json.encode(kept.progress))
-}
-
-fn open_empty() -> BrowserTab {
-  tab = open_blank_tab()
-  tab.set_frame_rate(1)
-  tab
+fn store_both(tab: BrowserTab, kept: Kept) {
+  store_game(tab, kept.game)
+  store_progress(tab, kept.progress)
 }
 
 test "a tab that nobody touches shows the page's own move once, and saves nothing" {
   set_time_limit(120s)
   kept = each(Due.all).kept()
-  tab = open_empty()
   is_open_already = each(false, true)
-  if is_open_already { tab.visit("/") }
-  store(tab, kept)
-  if not is_open_already { tab.visit("/") }
+  tab = if is_open_already {
+    open_page(frame_rate: 1)
+  } else {
+    open_page(game: kept.game, progress: kept.progress, frame_rate: 1)
+  }
+
+  if is_open_already { store_both(tab, kept) }
   wait(10s)
   expect tab.count(css("[role=log] li")) == kept.night().turns.size + 1
-  expect tab.stored(:local, "salt-cave") == json.encode(kept.game)
-  expect tab.stored(:local, "salt-cave-lessons") == json.encode(kept.progress)
+  expect stored(tab, :game) == json.encode(kept.game)
+  expect stored(tab, :progress) == json.encode(kept.progress)
 }
 
 test "a move that the page has made isn't made again after a reload, or a spell in the background" {
   set_time_limit(120s)
-  tab = open_empty()
-  tab.visit("/")
-  store(tab, each(Due.all).kept())
+  tab = open_page(frame_rate: 1)
+  store_both(tab, each(Due.all).kept())
   wait(10s)
   journal = text(tab, "[role=log] li")
   tab.hide()
@@ -92,14 +87,13 @@ test "the next press saves the reply" {
   tab = open_after("", setup: Setup { computer: :matriarch })
   lead(tab, "B6xC6")
   choose_lesson(tab, :walk)
-  expect tab.stored(:local, "salt-cave")
-    == json.encode(record_of("B6xC6 I5-F6", Setup { computer: :matriarch }))
+  expect stored(tab, :game) == json.encode(record_of("B6xC6 I5-F6", Setup { computer: :matriarch }))
 }
 
 test "a tab that has only just heard of a lesson's last move doesn't lose the tick" {
   set_time_limit(120s)
   tab = open_page()
-  store(tab, Due.end_of_lesson.kept())
+  store_both(tab, Due.end_of_lesson.kept())
   tab.click(each("Undo", "Back to my game"))
   tab.reload()
   expect ticked(tab) == "Worth the walk"
