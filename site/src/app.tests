@@ -1,6 +1,7 @@
 import test_tabs { css, wait }
 import ./player { click, open_after, open_page, point, score, touch }
 import ./rules/night { Setup }
+import ./rules/sketch { ochre_under_a_fall }
 import ./slots { store }
 
 with test_tabs
@@ -119,8 +120,7 @@ test "sound can be turned off, and stays off" {
 }
 
 test "a herd that's all resting waits by itself, and undo goes back past the waiting" {
-  gather = "D5-F3 I8-J8 D8-E5 J8-I8 E5-E4 I8-J8 B6-E5 J8-I8"
-  tab = open_after("{gather} E5xF5 I8-J8 E4xD4")
+  tab = open_after(ochre_under_a_fall)
   click(tab, "L6")
   expect tab.is_visible("Ochre can't move, and has to wait.")
   wait(3s)

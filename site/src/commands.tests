@@ -1,12 +1,9 @@
 import test_tabs { BrowserTab, css, wait }
-import ./player { open_after, score, text }
+import ./player { open_after, press_all, score, text }
 import ./rules/night { Setup }
+import ./rules/sketch { idle_rounds }
 
 with test_tabs
-
-fn press_all(tab: BrowserTab, keys: Str) {
-  for key in keys.words() { tab.press(key) }
-}
 
 test "a game can be played with keys alone" {
   tab = open_after("")
@@ -34,7 +31,7 @@ test "Enter goes to the cave after aiming, and not to the last button" {
 }
 
 test "U takes back one move, however long it's held" {
-  tab = open_after("D8-C8 I8-J8 C8-D8 J8-I8 ".repeat(3))
+  tab = open_after(idle_rounds(6))
   tab.key_down("u")
   for _ in 0..12 { tab.key_repeat("u") }
   tab.key_up("u")

@@ -2,26 +2,14 @@
 import json
 import test_tabs { BrowserTab, css, wait }
 import ./player {
-  Tint, choose_lesson, click, color, open_after, open_page, point, score, text, tint, verdict,
+  Tint, choose_lesson, click, color, open_after, open_page, play, point, score, start_game, text,
+  tint, verdict,
 }
 import ./rules/night { Setup }
+import ./rules/sketch { idle_rounds }
 import ./slots { record_of, store, stored }
 
 with test_tabs
-
-fn start(tab: BrowserTab, choices: [Str]) {
-  tab.click("New")
-  for choice in choices { tab.click(choice) }
-  tab.click("Enter the cave")
-}
-
-// Makes moves such as "B6xC6 D5-E5", each with the elephant that's named.
-fn play(tab: BrowserTab, moves: Str) {
-  for written in moves.words() {
-    click(tab, written[..2])
-    click(tab, written[3..])
-  }
-}
 
 test "a first visit has no head start, and a canceled choice is forgotten" {
   tab = open_page()
@@ -35,7 +23,7 @@ test "a first visit has no head start, and a canceled choice is forgotten" {
 
 test "the clock counts the extra moves down, and then round 1 begins with Ochre's move" {
   tab = open_page()
-  start(tab, ["Kitum", "A friend", "3 moves"])
+  start_game(tab, choices: ["Kitum", "A friend", "3 moves"])
   expect score(tab) == "0 | Head start: 3 moves left | 0"
   play(tab, "B6xC6 D8xD7")
   expect score(tab) == "6 | Head start: 1 move left | 0"
@@ -74,7 +62,7 @@ test "each move of a head start is acted out, so a block is there until it's bit
 test "the computer waits for round 1, and Undo goes back into the head start a move at a time" {
   set_time_limit(120s)
   tab = open_page()
-  start(tab, ["3 moves"])
+  start_game(tab, choices: ["3 moves"])
   for written in ["B6xC6", "D8xD7", "B6xA6"] {
     play(tab, written)
     wait(10s)
@@ -149,7 +137,7 @@ test "so do cracks that add up to endanger all of Slate" {
 test "a head start survives a reload, a lesson and a canceled new game, and tabs share it" {
   set_time_limit(120s)
   tab = open_page()
-  start(tab, ["Makingeny", "Bull", "6 moves"])
+  start_game(tab, choices: ["Makingeny", "Bull", "6 moves"])
   play(tab, "B8xB7 C5-B5 B5xA5")
   tab.reload()
   second = open_page()
@@ -179,7 +167,7 @@ test "a tab that's behind in a head start only catches up, and spends none of it
 test "with 9 extra moves, Ochre has 33 turns to Slate's 24, and the result says why" {
   set_time_limit(120s)
   ahead = "B6xA6 " + "D8-C8 C8-D8 ".repeat(4)
-  rounds = "D8-C8 I8-J8 C8-D8 J8-I8 ".repeat(11) + "D8-C8 I8-J8 C8-D8"
+  rounds = "{idle_rounds(23)} C8-D8"
   tab = open_after(ahead + rounds, setup: Setup { computer: none, head_start: 9 })
   expect score(tab) == "1 | Round 24 of 24 | 0"
   play(tab, "J8-I8")

@@ -1,8 +1,8 @@
 // Each lesson, played on the page both badly and well.
 import test_tabs { BrowserTab, css, wait }
 import ./player {
-  alarms, choose_lesson, lead, open_page, point, score, text, ticked, tint, tint_over_leader, tone,
-  verdict,
+  alarms, choose_lesson, lead, open_page, point, score, start_game, text, ticked, tint,
+  tint_over_leader, tone, verdict,
 }
 import ./rules/lessons { Lesson }
 
@@ -60,7 +60,7 @@ test "lesson 2: the order matters, and its tick outlasts an undo, a failure, a n
   choose_lesson(tab, :roof)
   lead(tab, "D8xC8 D8xD7")
   expect verdict(tab) == failure("12 of 18 salt", 1) and ticked(tab) == "What holds the roof"
-  for control in ["New", "Enter the cave"] { tab.click(control) }
+  start_game(tab)
   expect score(tab) == "0 | Round 1 of 24 | 0" and ticked(tab) == "What holds the roof"
   tab.reload()
   expect ticked(tab) == "What holds the roof"

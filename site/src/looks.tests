@@ -1,14 +1,11 @@
 // A tap's look counts only for the position in which it was made.
 import test_tabs { BrowserTab, css, wait }
-import ./player { choose_lesson, click, open_after, point, score, text, touch }
+import ./player { choose_lesson, click, open_after, point, score, start_game, text, touch }
 import ./rules/night { Setup }
+import ./rules/sketch { idle_rounds }
 import ./slots { record_of, store_game }
 
 with test_tabs
-
-fn start_again(tab: BrowserTab) {
-  for control in ["New", "Enter the cave"] { tab.tap(control) }
-}
 
 fn scores_after_two_taps(tab: BrowserTab, tile: Str) -> List<Text> {
   List.filled_by(2, _ => {
@@ -20,7 +17,7 @@ fn scores_after_two_taps(tab: BrowserTab, tile: Str) -> List<Text> {
 test "a look doesn't outlast a new game or an Undo" {
   tab = open_after("")
   touch(tab, "C6")
-  start_again(tab)
+  start_game(tab, by_finger: true)
   expect scores_after_two_taps(tab, "C6") == ["0 | 0", "3 | 0"]
   for tile in ["J6", "J6", "D7"] { touch(tab, tile) }
   for _ in 0..2 { tab.tap("Undo") }
@@ -33,7 +30,7 @@ test "a look doesn't outlast a reply, and Hint's aim takes one tap" {
   expect score(tab) == "3 | Round 1 of 24 | 0"
   wait(3s)
   expect scores_after_two_taps(tab, "D7") == ["3 | 0", "6 | 0"]
-  start_again(tab)
+  start_game(tab, by_finger: true)
   tab.tap("Hint")
   touch(tab, "G6")
   expect text(tab, "[role=log] li").starts_with("Asha walks to G6.")
@@ -53,7 +50,7 @@ type Between =
   | other_tab_unheard
 
 // Everyone is back where they began, and Ochre is to move.
-const opening = "D8-C8 I8-J8 C8-D8 J8-I8"
+const opening = idle_rounds(2)
 
 // Returns the tile, which Asha can walk to whatever comes between.
 fn take_aim(tab: BrowserTab, aim: Aim) -> Text {
@@ -76,7 +73,7 @@ fn let_happen(tab: BrowserTab, between: Between) {
   match between {
     :nothing | :reply => wait(3s)
     :roof => tab.press("r")
-    :new_game => start_again(tab)
+    :new_game => start_game(tab, by_finger: true)
     :undo => tab.press("u")
     :lesson => {
       choose_lesson(tab, :walk)

@@ -1,5 +1,5 @@
 import test_tabs { css, wait }
-import ./player { click, color, open_after, point, score, text }
+import ./player { click, color, open_after, point, score, start_game, text }
 
 with test_tabs
 
@@ -28,8 +28,7 @@ test "canceling keeps the game, and forgets the choices" {
 test "a new game that starts while the computer is thinking gets no move from the old one" {
   tab = open_after("", setup: Setup {})
   click(tab, "C6")
-  tab.click("New")
-  tab.click("Enter the cave")
+  start_game(tab)
   wait(5s)
   expect tab.count(css("[role=log] li")) == 0
 }
@@ -38,12 +37,7 @@ test "each unmapped cave is different, and is still there after a reload" {
   tab = open_after("")
   var seen = List<List<Int>>()
   for is_new in [true, false, true] {
-    if is_new {
-      for control in ["New", "Unmapped", "Enter the cave"] { tab.click(control) }
-    } else {
-      tab.reload()
-    }
-
+    if is_new { start_game(tab, choices: ["Unmapped"]) } else { tab.reload() }
     wait(1s)
     seen.push(["B2", "C3", "D2", "E4", "F2", "F6", "A4"].map(tile => color(tab, tile, dx: -18.0).g))
   }

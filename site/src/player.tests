@@ -38,6 +38,14 @@ pub fn open_on_phone(size: (Int, Int), game: Record? = none) -> BrowserTab {
   open_page(game: game, size: size, has_touch_screen: true, frame_rate: 1)
 }
 
+// Goes through New, and changes just the `choices`, such as "Bull". A finger leaves the mouse
+// alone.
+pub fn start_game(tab: BrowserTab, choices: [Str] = [], by_finger: Bool = false) {
+  for control in ["New"] + choices + ["Enter the cave"] {
+    if by_finger { tab.tap(control) } else { tab.click(control) }
+  }
+}
+
 pub fn choose_lesson(tab: BrowserTab, lesson: Lesson) {
   tab.click("Lessons")
   tab.click(lesson.title)
@@ -49,6 +57,14 @@ pub fn ticked(tab: BrowserTab) -> Text {
   titles = text(tab, "dialog li:has(.tick) button")
   tab.click("Close")
   titles
+}
+
+// Makes moves such as "B6xC6 D5-E5", each with the elephant that's named.
+pub fn play(tab: BrowserTab, moves: Str) {
+  for written in moves.words() {
+    click(tab, written[..2])
+    click(tab, written[3..])
+  }
 }
 
 // Makes Asha's moves, such as "C8-E6 E6xE5", and gives Slate time to answer each.
@@ -94,6 +110,10 @@ pub fn touch(tab: BrowserTab, tile: Str) {
   (x, y) = place(tab, tile)
   tab.finger_down(cave, x, y)
   tab.finger_up()
+}
+
+pub fn press_all(tab: BrowserTab, keys: Str) {
+  for key in keys.words() { tab.press(key) }
 }
 
 pub fn text(tab: BrowserTab, selector: Str) -> Text { tab.texts(css(selector)).join(" | ") }

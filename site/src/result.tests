@@ -1,14 +1,12 @@
 import test_tabs { css, wait }
 import ./player { choose_lesson, click, lead, open_after, open_page, point, score, text, verdict }
 import ./rules/night { Setup }
+import ./rules/sketch { idle_rounds }
 
 with test_tabs
 
-// Twenty-two rounds in which nothing is eaten.
-fn idling() -> Text { "D8-C8 I8-J8 C8-D8 J8-I8 ".repeat(11) }
-
 test "the better-fed herd wins when the last round ends" {
-  tab = open_after(idling() + "B6xA6 I8-J8 D8-C8")
+  tab = open_after("{idle_rounds(22)} B6xA6 I8-J8 D8-C8")
   expect tab.count(css(".result")) == 0
   click(tab, "J6")
   wait(3s)
@@ -21,7 +19,7 @@ test "the better-fed herd wins when the last round ends" {
 
 // "See the cave" is about to appear over F6.
 test "a double click on the last move doesn't dismiss the result" {
-  tab = open_after(idling() + "B6xA6 I5-G6 D8-C8")
+  tab = open_after("{idle_rounds(22)} B6xA6 I5-G6 D8-C8")
   point(tab, "F6")
   for _ in 0..2 {
     tab.pointer_down()
@@ -34,7 +32,7 @@ test "a double click on the last move doesn't dismiss the result" {
 
 // `point` fails if anything lies over the cave.
 test "no part of the result comes under the pointer until a moment after the last move" {
-  tab = open_after(idling() + "B6xA6 I8-J8 D8-C8")
+  tab = open_after("{idle_rounds(22)} B6xA6 I8-J8 D8-C8")
   tab.set_reduced_motion(each(false, true))
   click(tab, "J6")
   wait(400ms)
@@ -45,7 +43,7 @@ test "no part of the result comes under the pointer until a moment after the las
 }
 
 test "equal herds draw, and can play again" {
-  tab = open_after(idling() + "B6xA6 K6xL6 D8-C8 I8-J8")
+  tab = open_after("{idle_rounds(22)} B6xA6 K6xL6 D8-C8 I8-J8")
   wait(3s)
   expect text(tab, ".result h2") == "The herds are equally well fed"
   tab.click("Play again")
@@ -72,7 +70,7 @@ test "against the computer, the result also says how it went for you" {
     ("B6xA6 K6xL6", "The herds are equally well fed | It's a draw."),
   )
 
-  tab = open_after("{idling()} {ending} D8-C8 I8-J8", setup: Setup {})
+  tab = open_after("{idle_rounds(22)} {ending} D8-C8 I8-J8", setup: Setup {})
   wait(2s)
   expect text(tab, ".result h2, #outcome") == said
 }
@@ -92,7 +90,7 @@ test "a failed lesson offers the round that it slipped away in, and a passed one
 
 test "a finished game's result comes back after a lesson's was dismissed" {
   set_time_limit(120s)
-  tab = open_after(idling() + "B6xA6 K6xL6 D8-C8 I8-J8")
+  tab = open_after("{idle_rounds(22)} B6xA6 K6xL6 D8-C8 I8-J8")
   choose_lesson(tab, :walk)
   lead(tab, "C8-E6 E6xE5 E6xF6")
   tab.click("See the cave")

@@ -1,6 +1,6 @@
 import json
 import test_tabs { BrowserTab, css, wait }
-import ./player { click, last_move, open_after, score }
+import ./player { click, last_move, open_after, score, start_game }
 import ./rules/opponent { Level }
 import ./rules/sketch
 import ./slots { record_of, store, stored }
@@ -27,7 +27,7 @@ test "the level that was chosen is the one that replies, even after a reload" {
   set_time_limit(120s)
   tab = open_after("")
   for level in Level.all {
-    for control in ["New", level.label, "Enter the cave"] { tab.click(control) }
+    start_game(tab, choices: [level.label])
     click(tab, "E5")
     wait(3s)
     expect has_replied(tab, level) and tab.is_visible("Slate {level.label}")
@@ -70,7 +70,7 @@ test "whatever a tab that's behind tries, it catches up and keeps the newer game
     :reply => wait(2s)
     :move => click(tab, "L6")
     :undo => tab.click("Undo")
-    :new_game => for control in ["New", "Enter the cave"] { tab.click(control) }
+    :new_game => start_game(tab)
   }
 
   expect stored(tab, :game) == newer and score(tab) == "6 | Round 3 of 24 | 4"

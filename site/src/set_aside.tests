@@ -1,7 +1,8 @@
 // The game, the open lesson and the ticks, across reloads and tabs.
 import test_tabs { BrowserTab, css, wait }
 import ./player {
-  choose_lesson, click, lead, open_after, open_page, point, score, text, ticked, verdict,
+  choose_lesson, click, lead, open_after, open_page, point, press_all, score, start_game, text,
+  ticked, verdict,
 }
 import ./rules/kept { Attempt, Progress }
 import ./rules/lessons { Lesson }
@@ -67,9 +68,9 @@ type Try = reply | move | undo | new_game | other_lesson | leave
 fn attempt(tab: BrowserTab, what: Try) {
   match what {
     :reply => wait(2s)
-    :move => for key in ["h", "enter"] { tab.press(key) }
+    :move => press_all(tab, "h enter")
     :undo => tab.click("Undo")
-    :new_game => for control in ["New", "Enter the cave"] { tab.click(control) }
+    :new_game => start_game(tab)
     :other_lesson => choose_lesson(tab, :dawn)
     :leave => tab.click("Back to my game")
   }

@@ -1,5 +1,6 @@
 import test_tabs { BrowserTab, wait }
 import ./player { Tint, click, color, lamps, open_after, text, tint }
+import ./rules/sketch { idle_rounds }
 
 with test_tabs
 
@@ -52,8 +53,7 @@ test "the Roof button draws an arrow from a tile to the rock that it rests on" {
 }
 
 test "a late crack is said to fall only if it has time to" {
-  idling = "D8-C8 I8-J8 C8-D8 J8-I8 ".repeat(11)
-  tab = open_after(idling + "D8-C8 I5xI4")
+  tab = open_after("{idle_rounds(22)} D8-C8 I5xI4")
   expect text(tab, "#warning")
     == "The amber roof falls once both herds have moved. No fall can cost Ochre anything now."
   tab.click("Undo")

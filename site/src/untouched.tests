@@ -25,11 +25,10 @@ fn in_lesson(hers: Str) -> Kept {
 }
 
 fn Due.kept(self) -> Kept {
-  gather = "D5-F3 I8-J8 D8-E5 J8-I8 E5-E4 I8-J8 B6-E5 J8-I8"
   match self {
     :reply => in_game("B6xC6", Setup { computer: :matriarch })
     :reply_to_head_start => in_game("B6xC6 D8xD7 D5-E5 E5xF5", Setup { head_start: 3 })
-    :forced_wait => in_game("{gather} E5xF5 I8-J8 E4xD4 K6xL6", Setup { computer: none })
+    :forced_wait => in_game("{sketch.ochre_under_a_fall} K6xL6", Setup { computer: none })
     :tembo => in_lesson("C8-E6")
     :end_of_lesson => in_lesson("C8-E6 E6xE5 E6xF6")
   }

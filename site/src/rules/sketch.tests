@@ -50,6 +50,16 @@ pub fn game_in(
     else panic("a game can't start like that")
 }
 
+// Rounds in Kitum in which nothing is eaten. Chui and Zuri step aside in one, and back in the next.
+pub fn idle_rounds(count: Size) -> Text {
+  List
+    .filled_by(count, round => if round % 2 == 0 { "D8-C8 I8-J8" } else { "C8-D8 J8-I8" })
+    .join(" ")
+}
+
+// In Kitum, the fall that follows these moves will send all of Ochre out, so that it has to wait.
+pub const ochre_under_a_fall = "D5-F3 I8-J8 D8-E5 J8-I8 E5-E4 I8-J8 B6-E5 J8-I8 E5xF5 I8-J8 E4xD4"
+
 // Reads a move such as "E5-E6", which is a walk, or "E5xF5", which is a dig.
 pub fn move_in(game: Game, written: Str) -> Move {
   if written == "wait" { return :wait }
