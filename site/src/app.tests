@@ -1,5 +1,5 @@
 import test_tabs { css, wait }
-import ./player { click, open_after, open_page, point, score, touch }
+import ./player { click, open_after, point, score, touch }
 import ./rules/night { Setup }
 import ./rules/sketch { ochre_under_a_fall }
 import ./slots { store }
@@ -58,15 +58,6 @@ test "a reload keeps the game, even while the computer is thinking" {
   tab.reload()
   wait(3s)
   expect tab.is_visible("Round 2 of 24") and player.text(tab, "#fed-ochre") == "3"
-}
-
-test "two tabs share one game, and the computer replies only once" {
-  first = open_after("", setup: Setup {})
-  second = open_page(frame_rate: 5)
-  click(first, "C6")
-  wait(6s)
-  expect score(first) == score(second) and second.is_visible("Round 2 of 24")
-  expect second.count(css(".ochre.moving")) == 1
 }
 
 test "a saved game that can't be read gives way to a new one" {

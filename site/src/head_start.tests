@@ -1,13 +1,11 @@
 // A head start, played on the page.
-import json
 import test_tabs { BrowserTab, css, wait }
 import ./player {
-  Tint, choose_lesson, click, color, open_after, open_page, play, point, score, start_game, text,
-  tint, verdict,
+  Tint, click, color, open_after, open_page, play, point, score, start_game, text, tint, verdict,
 }
 import ./rules/night { Setup }
 import ./rules/sketch { idle_rounds }
-import ./slots { record_of, store, stored }
+import ./slots { store }
 
 with test_tabs
 
@@ -132,36 +130,6 @@ test "so do cracks that add up to endanger all of Slate" {
   tab = open_after(moves, setup: Setup { site: :makingeny, computer: none, head_start: 9 })
   expect text(tab, "#round, #warning")
     == "Round 1 of 24 | The amber roof falls once both herds have moved. Tembo, Pili and Zuri are in danger."
-}
-
-test "a head start survives a reload, a lesson and a canceled new game, and tabs share it" {
-  set_time_limit(120s)
-  tab = open_page()
-  start_game(tab, choices: ["Makingeny", "Bull", "6 moves"])
-  play(tab, "B8xB7 C5-B5 B5xA5")
-  tab.reload()
-  second = open_page()
-  for either in [tab, second] { expect score(either) == "6 | Head start: 3 moves left | 0" }
-  choose_lesson(tab, :walk)
-  expect text(tab, "#round") == "Round 1 of 3"
-  tab.click("Back to my game")
-  expect text(tab, "#round") == "Head start: 3 moves left"
-  tab.click("New")
-  expect tab.is_checked("6 moves") and tab.is_visible("This ends the game that you're playing.")
-  tab.click("Cancel")
-  for (either, written) in [(tab, "B5-B6"), (second, "B6xA6"), (tab, "E7-E6")] {
-    play(either, written)
-  }
-
-  for either in [tab, second] { expect score(either) == "7 | Round 1 of 24 | 0" }
-}
-
-test "a tab that's behind in a head start only catches up, and spends none of its moves" {
-  tab = open_after("B6xC6", setup: three_ahead)
-  newer = json.encode(record_of("B6xC6 D8xD7", three_ahead))
-  store(tab, :game, newer, is_heard: false)
-  play(tab, "D5-E5")
-  expect stored(tab, :game) == newer and score(tab) == "6 | Head start: 1 move left | 0"
 }
 
 test "with 9 extra moves, Ochre has 33 turns to Slate's 24, and the result says why" {

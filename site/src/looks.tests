@@ -1,6 +1,8 @@
 // A tap's look counts only for the position in which it was made.
 import test_tabs { BrowserTab, css, wait }
-import ./player { choose_lesson, click, open_after, point, score, start_game, text, touch }
+import ./player {
+  aimed_tile, choose_lesson, click, open_after, point, score, start_game, text, touch,
+}
 import ./rules/night { Setup }
 import ./rules/sketch { idle_rounds }
 import ./slots { record_of, store_game }
@@ -61,7 +63,7 @@ fn take_aim(tab: BrowserTab, aim: Aim) -> Text {
     :mouse => point(tab, "E5")
   }
 
-  text(tab, "#tile").cut_last(' ').1 else panic("the scales name the tile")
+  aimed_tile(tab)
 }
 
 fn save_elsewhere(tab: BrowserTab, moves: Str, is_heard: Bool = true) {

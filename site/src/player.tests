@@ -120,6 +120,11 @@ pub fn text(tab: BrowserTab, selector: Str) -> Text { tab.texts(css(selector)).j
 
 pub fn score(tab: BrowserTab) -> Text { text(tab, "#fed-ochre, #fed-slate, #round") }
 
+// The tile that the scales name, such as "E5".
+pub fn aimed_tile(tab: BrowserTab) -> Text {
+  text(tab, "#tile").cut_last(' ').1 else panic("the scales name the tile")
+}
+
 // The class that gives the notice its colors.
 pub fn tone(tab: BrowserTab) -> Text? { tab.attribute(css("#warning"), "class") }
 

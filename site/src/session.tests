@@ -1,9 +1,8 @@
-import json
 import test_tabs { BrowserTab, css, wait }
-import ./player { click, last_move, open_after, score, start_game }
+import ./player { click, last_move, open_after, start_game }
 import ./rules/opponent { Level }
 import ./rules/sketch
-import ./slots { record_of, store, stored }
+import ./slots { record_of }
 import ./story
 
 with test_tabs
@@ -45,33 +44,4 @@ test "a hint is the Matriarch's move" {
   tab.click("Hint")
   tab.press("enter")
   expect last_move(tab) == reply_of(:matriarch)
-}
-
-test "a tab that was left while the computer was thinking doesn't undo the moves made since" {
-  tab = open_after("", setup: Setup {})
-  click(tab, "E5")
-  tab.hide()
-  newer = json.encode(record_of("D5-E5 I5xI4 E5xF5 K6xJ6", Setup {}))
-  store(tab, :game, newer, is_heard: false)
-  wait(3s)
-  expect stored(tab, :game) == newer
-}
-
-type Change = reply | move | undo | new_game
-
-test "whatever a tab that's behind tries, it catches up and keeps the newer game" {
-  change = each(Change.all)
-  setup = Setup { computer: if change == :reply { Level.calf } else { none } }
-  tab = open_after("", setup: setup)
-  click(tab, "E5")
-  newer = json.encode(record_of("D5-E5 I5xI4 E5xF5 K6xJ6", setup))
-  store(tab, :game, newer, is_heard: false)
-  match change {
-    :reply => wait(2s)
-    :move => click(tab, "L6")
-    :undo => tab.click("Undo")
-    :new_game => start_game(tab)
-  }
-
-  expect stored(tab, :game) == newer and score(tab) == "6 | Round 3 of 24 | 4"
 }

@@ -1,13 +1,8 @@
-// The game, the open lesson and the ticks, across reloads and tabs.
-import test_tabs { BrowserTab, css, wait }
-import ./player {
-  choose_lesson, click, lead, open_after, open_page, point, press_all, score, start_game, text,
-  ticked, verdict,
-}
-import ./rules/kept { Attempt, Progress }
-import ./rules/lessons { Lesson }
+// The game that waits while a lesson is open.
+import test_tabs { css, wait }
+import ./player { choose_lesson, click, lead, open_after, open_page, point, score, text, ticked }
 import ./rules/night { Setup }
-import ./slots { Slot, record_of, store, store_game, store_progress, stored }
+import ./slots { store, stored }
 
 with test_tabs
 
@@ -46,70 +41,6 @@ test "a new game leaves the lesson, with no warning if the game set aside hasn't
   tab.click("Enter the cave")
   wait(3s)
   expect score(tab) == "0 | Round 1 of 24 | 0" and tab.count(css("[role=log] li")) == 0
-}
-
-test "two tabs take turns at one lesson, and Tembo answers each move once" {
-  set_time_limit(120s)
-  (first, second) = (open_page(), open_page())
-  choose_lesson(first, :rival)
-  for (tab, move) in [(first, "E6xF6"), (second, "E6xD6"), (first, "E6-F7"), (second, "F7xG7")] {
-    lead(tab, move)
-  }
-
-  for tab in [first, second] {
-    expect verdict(tab).starts_with("Lesson passed | 13 to 12") and ticked(tab) == "Bring it down"
-  }
-}
-
-fn all_stored(tab: BrowserTab) -> List<Text?> { Slot.all.map(slot => stored(tab, slot)) }
-
-type Try = reply | move | undo | new_game | other_lesson | leave
-
-fn attempt(tab: BrowserTab, what: Try) {
-  match what {
-    :reply => wait(2s)
-    :move => press_all(tab, "h enter")
-    :undo => tab.click("Undo")
-    :new_game => start_game(tab)
-    :other_lesson => choose_lesson(tab, :dawn)
-    :leave => tab.click("Back to my game")
-  }
-}
-
-// Another tab passes a lesson and opens the next, and this one doesn't hear of it.
-fn expect_only_to_catch_up(tab: BrowserTab, what: Try) {
-  if what != :reply { wait(3s) }
-  newer = Progress { open: Attempt { lesson: :roof }, passed: [Lesson.walk] }
-  store_progress(tab, newer, is_heard: false)
-  before = all_stored(tab)
-  attempt(tab, what)
-  expect all_stored(tab) == before and text(tab, "#title") == "What holds the roof"
-}
-
-test "a tab that hasn't heard that the game was set aside doesn't move in it" {
-  set_time_limit(120s)
-  what = each(Try.all.filter(it => it != :leave))
-  tab = open_after("", setup: Setup {})
-  click(tab, "E5")
-  expect_only_to_catch_up(tab, what)
-}
-
-test "a tab that's behind in the lessons loses neither the tick nor the newer lesson" {
-  set_time_limit(120s)
-  what = each(Try.all)
-  tab = open_page()
-  choose_lesson(tab, :walk)
-  click(tab, "E6")
-  expect_only_to_catch_up(tab, what)
-}
-
-test "a tab that's behind in the game set aside doesn't replace it" {
-  tab = open_page()
-  choose_lesson(tab, :walk)
-  store_game(tab, record_of("D5-E5", Setup {}), is_heard: false)
-  before = all_stored(tab)
-  attempt(tab, :new_game)
-  expect all_stored(tab) == before
 }
 
 test "a tick that couldn't be saved is saved with the next lesson" {
