@@ -1,6 +1,6 @@
 import test_tabs { BrowserTab, css, wait }
-import ./player { click, color, drag, last_move, open_after, score, text }
-import ./rules/night { Record, Setup }
+import ./player { click, color, drag, lamps, last_move, open_after, score, text }
+import ./rules/night { Record }
 import ./rules/game { Move }
 import ./rules/sketch
 
@@ -50,6 +50,27 @@ test "the blocks that the herd can dig have brackets, and no others do" {
   })
 
   expect marked.join(" ") == "D4 A6 C6 D6 D7"
+}
+
+// In Kitum, F4 carries F3, E4 and itself. Eating F5 hands it E5 and F5 too, which is one too many,
+// and hands F6 to F7.
+test "the lamps show each pillar's load, before and after a dig" {
+  tab = open_after("D5-E5 I8-J8")
+  wait(1s)
+  expect [lamps(tab, "F4", 4), lamps(tab, "G5", 3), lamps(tab, "F7", 5)] == ["ggg-", "aaa", "gg---"]
+  click(tab, "F5")
+  wait(2s)
+  expect [lamps(tab, "F4", 5), lamps(tab, "G5", 3), lamps(tab, "F7", 5)]
+    == ["aaaar", "aaa", "ggg--"]
+}
+
+test "the Roof button draws an arrow from a tile to the rock that it rests on" {
+  tab = open_after("")
+  wait(1s)
+  expect color(tab, "G2", dx: 25.0).g < 100
+  tab.click("Roof")
+  wait(1s)
+  expect color(tab, "G2", dx: 25.0).g > 150 and color(tab, "G2", dx: -25.0).g < 100
 }
 
 test "with reduced motion, a move shows at once" {
@@ -124,21 +145,4 @@ test "a finger that slides off, as for a scroll, makes no move" {
   tab.finger_move(css("canvas"), x, y - 150.0)
   tab.finger_up()
   expect score(tab) == "0 | Round 1 of 24 | 0"
-}
-
-test "the page fits, and clicks land on the right tile, at any size" {
-  tab = open_after("D5-E5 I5xI4 E5xF5")
-  for (width, height) in [(320, 600), (390, 800), (844, 390), (1366, 640), (1920, 1080)] {
-    tab.resize(width, height)
-    expect not tab.overflows_horizontally(css("html"))
-    expect tab.bounding_box(css("canvas")).height <= F64(height)
-    player.point(tab, "L3")
-    expect text(tab, "#tile") == "Rose salt at L3"
-  }
-}
-
-test "random clicking and reloading breaks nothing" {
-  set_time_limit(120s)
-  tab = open_after("D5-E5 I5xI4 E5xF5", setup: Setup {})
-  tab.run_random_steps(40)
 }

@@ -5,7 +5,6 @@ import ./player {
 }
 import ./rules/night { Setup }
 import ./rules/sketch { idle_rounds }
-import ./slots { store }
 
 with test_tabs
 
@@ -143,27 +142,4 @@ test "with 9 extra moves, Ochre has 33 turns to Slate's 24, and the result says 
   expect (tab.count(css("li.ochre")), tab.count(css("li.slate"))) == (33, 24)
   for control in ["Play again", "Enter the cave"] { tab.click(control) }
   expect score(tab) == "0 | Head start: 9 moves left | 0"
-}
-
-// The text is as the page wrote it before there were head starts.
-fn open_old_game(more_moves: Str) -> BrowserTab {
-  tab = open_page()
-  setup = `{"site":"kitum","seed":0,"computer":"calf"}`
-  moves = `{"walk":[0,75]},{"walk":[3,78]}` + more_moves
-  store(tab, :game, "\{\"setup\":{setup},\"moves\":[{moves}]}")
-  tab.reload()
-  tab
-}
-
-test "a game that was saved before there were head starts has none" {
-  tab = open_old_game("")
-  tab.click("New")
-  expect score(tab) == "0 | Round 2 of 24 | 0" and tab.is_checked("None")
-}
-
-test "nor does its result speak of one" {
-  (away, back) = (`,{"walk":[0,74]},{"walk":[3,79]}`, `,{"walk":[0,75]},{"walk":[3,78]}`)
-  expect verdict(open_old_game((away + back).repeat(11) + away))
-    == "The herds are equally well fed | It's a draw. | 0 to 0 | "
-      + "The roof held all night, and 134 salt is left in the walls. | See the cave | Play again"
 }

@@ -1,6 +1,6 @@
 // What can be seen at once, in windows of different shapes.
 import test_tabs { BrowserTab, css }
-import ./player { choose_lesson, lead, open_after, open_on_phone, open_page, point }
+import ./player { choose_lesson, lead, open_after, open_on_phone, open_page, point, text }
 import ./rules/night { Setup }
 
 with test_tabs
@@ -93,4 +93,15 @@ test "a head start's clock fits beside the scores, and the cave doesn't jump whe
   for key in ["right", "enter"] { tab.press(key) }
   expect tab.is_visible("Round 1 of 24")
   expect tab.bounding_box(css(".scores")) == scores and tab.bounding_box(css("canvas")) == cave
+}
+
+test "the page fits, and clicks land on the right tile, at any size" {
+  tab = open_after("D5-E5 I5xI4 E5xF5")
+  for (width, height) in [(320, 600), (390, 800), (844, 390), (1366, 640), (1920, 1080)] {
+    tab.resize(width, height)
+    expect not tab.overflows_horizontally(css("html"))
+    expect tab.bounding_box(css("canvas")).height <= F64(height)
+    point(tab, "L3")
+    expect text(tab, "#tile") == "Rose salt at L3"
+  }
 }

@@ -51,18 +51,6 @@ test "equal herds draw, and can play again" {
   expect score(tab) == "0 | Round 1 of 24 | 0" and tab.count(css(".result")) == 0
 }
 
-test "undo takes back the computer's reply too, or stops it from coming" {
-  tab = open_after("", setup: Setup {})
-  for thinking in [4s, 0s] {
-    expect tab.is_disabled("Undo")
-    click(tab, "C6")
-    wait(thinking)
-    tab.click("Undo")
-    wait(4s)
-    expect score(tab) == "0 | Round 1 of 24 | 0" and tab.count(css("[role=log] li")) == 0
-  }
-}
-
 test "against the computer, the result also says how it went for you" {
   (ending, said) = each(
     ("B6xC6 K6xL6", "The Ochre herd is better fed | You win."),

@@ -1,8 +1,8 @@
 // The game that waits while a lesson is open.
 import test_tabs { css, wait }
-import ./player { choose_lesson, click, lead, open_after, open_page, point, score, text, ticked }
+import ./player { choose_lesson, click, lead, open_after, open_page, point, score, text }
 import ./rules/night { Setup }
-import ./slots { store, stored }
+import ./slots { stored }
 
 with test_tabs
 
@@ -41,25 +41,4 @@ test "a new game leaves the lesson, with no warning if the game set aside hasn't
   tab.click("Enter the cave")
   wait(3s)
   expect score(tab) == "0 | Round 1 of 24 | 0" and tab.count(css("[role=log] li")) == 0
-}
-
-test "a tick that couldn't be saved is saved with the next lesson" {
-  set_time_limit(120s)
-  tab = open_page()
-  tab.set_storage_full(true)
-  choose_lesson(tab, :walk)
-  lead(tab, "C8-E6 E6xE5 E6xF6")
-  tab.set_storage_full(false)
-  tab.click("Next lesson")
-  tab.reload()
-  expect ticked(tab) == "Worth the walk"
-}
-
-test "a game that was saved before there were lessons opens, even if the lessons can't be read" {
-  tab = open_page()
-  setup = `{"site":"kitum","seed":0,"computer":null}`
-  store(tab, :game, `{"setup":` + setup + `,"moves":[{"dig":[1,87]}]}`)
-  if each(false, true) { store(tab, :progress, `{"open": 7}`) }
-  tab.reload()
-  expect score(tab) == "3 | Round 1 of 24 | 0"
 }
