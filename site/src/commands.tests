@@ -1,6 +1,7 @@
 import test_tabs { BrowserTab, css, wait }
 import ./player { open_after, press_all, score, text }
 import ./rules/night { Setup }
+import ./rules/opponent { Level }
 import ./rules/sketch { idle_rounds }
 
 with test_tabs
@@ -20,6 +21,19 @@ test "the aim stays in the picture, and Escape drops it" {
   expect text(tab, "#tile") == "White salt at A5"
   press_all(tab, "escape enter")
   expect text(tab, "#tile") == "" and score(tab) == "0 | Round 1 of 24 | 0"
+}
+
+test "E goes round the elephants that can act, and S turns the sound off" {
+  // Asha is resting.
+  tab = open_after("D5-E5 I8-J8 E5xF5 J8-I8 D8-D9 I8-J8")
+  for aimed_at in ["Chui at D9", "Bibi at B6", "Chui at D9"] {
+    tab.press("e")
+    expect text(tab, "#tile") == aimed_at
+  }
+
+  expect tab.attribute("Sound", "aria-pressed") == "true"
+  tab.press("s")
+  expect tab.attribute("Sound", "aria-pressed") == "false"
 }
 
 test "Enter goes to the cave after aiming, and not to the last button" {
@@ -87,14 +101,18 @@ test "a hint aims at a move without making it, and isn't given on the computer's
   expect tab.count(css("[role=log] li")) == 1 and tab.is_disabled("Hint")
 }
 
-test "a whole night can be played on hints, and they beat the calf" {
+// These scores change if any of the opponent's moves or the hints do.
+test "a whole night can be played on hints, and they beat each level" {
   set_time_limit(180s)
-  tab = open_after("", setup: Setup {})
+  (level, final) =
+    each((Level.calf, "56 to 50"), (Level.bull, "61 to 48"), (Level.matriarch, "48 to 44"))
+
+  tab = open_after("", setup: Setup { computer: level })
   tab.set_frame_rate(1)
   for _ in 0..24 {
     press_all(tab, "h enter")
     wait(6s)
   }
 
-  expect text(tab, ".result h2") == "The Ochre herd is better fed"
+  expect text(tab, ".result h2, .final") == "The Ochre herd is better fed | {final}"
 }

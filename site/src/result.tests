@@ -1,5 +1,7 @@
 import test_tabs { css, wait }
-import ./player { choose_lesson, click, lead, open_after, open_page, point, score, text, verdict }
+import ./player {
+  choose_lesson, click, lead, open_after, open_page, play, point, score, text, verdict,
+}
 import ./rules/night { Setup }
 import ./rules/sketch { idle_rounds }
 
@@ -15,6 +17,15 @@ test "the better-fed herd wins when the last round ends" {
   tab.click("See the cave")
   click(tab, "C6")
   expect score(tab) == "1 | Round 24 of 24 | 3" and tab.count(css(".result")) == 0
+}
+
+test "the result counts the falls, and the salt that's left" {
+  idling = "I8-J8 D8-C8 J8-I8 C8-D8 ".repeat(10)
+  tab = open_after("D5-E5 I5xI4 E5xF5 I5-H5 E5-E7 {idling} I8-J8 D8-C8")
+  play(tab, "J8-I8")
+  expect text(tab, "#prompt") == "The night is over."
+  expect verdict(tab)
+    .contains("| 6 to 1 | The roof fell 2 times, and 118 salt is left in the walls. |")
 }
 
 // "See the cave" is about to appear over F6.

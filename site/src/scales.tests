@@ -1,5 +1,5 @@
 import test_tabs { css, wait }
-import ./player { click, color, lamps, open_after, point, text }
+import ./player { click, color, lamps, open_after, play, point, text }
 
 with test_tabs
 
@@ -60,6 +60,36 @@ test "a safe dig says so, and one that's out of reach is still weighed" {
   point(tab, "L7")
   expect text(tab, "#gain, #loss, .costs li") == "+1 salt | 0 tiles closed | The roof would hold."
   expect text(tab, "#offer") == ""
+}
+
+test "a fall that would close no passage says so" {
+  tab = open_after("D5xD4")
+  point(tab, "C3")
+  expect text(tab, "#gain, #loss, .costs li")
+    == "+3 salt | 0 tiles closed | Rubble would fall, but close no passage."
+}
+
+test "bedrock, the hillside and floor that rests on bedrock are described too" {
+  tab = open_after("D5xD4")
+  for (tile, described) in [
+    ("F9", "Bedrock | It carries any load, and can't be dug."),
+    ("F10", "Hillside | There's no roof out here."),
+    ("B9", "Open floor at B9 | Its roof rests on bedrock."),
+  ] {
+    point(tab, tile)
+    expect text(tab, "#tile, #detail") == described
+  }
+}
+
+test "an elephant that has rested isn't offered a walk until the one in front of it has moved" {
+  tab = open_after("D5-E5 I8-J8 E5xF5 J8-I8 D8-D9 I8-J8 B6-B7 J8-I8 B7-B6 I8-J8")
+  click(tab, "D10")
+  point(tab, "C9")
+  expect text(tab, "#offer") == "Chui can walk here."
+  play(tab, "D9-C9 J8-I8")
+  click(tab, "D10")
+  point(tab, "D9")
+  expect text(tab, "#offer") == "Asha can walk here."
 }
 
 test "a walk under a cracked roof is offered with a warning" {

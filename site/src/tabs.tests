@@ -2,8 +2,8 @@
 import json
 import test_tabs { BrowserTab, css, wait }
 import ./player {
-  aimed_tile, choose_lesson, click, lead, open_after, open_page, play, press_all, score, start_game,
-  text, ticked, verdict,
+  aimed_tile, choose_lesson, click, color, lead, open_after, open_page, play, press_all, score,
+  start_game, text, ticked, verdict,
 }
 import ./rules/kept { Attempt, Kept, Progress }
 import ./rules/lessons { Lesson }
@@ -56,6 +56,61 @@ test "a head start survives a reload, a lesson and a canceled new game, and tabs
   }
 
   for either in [tab, second] { expect score(either) == "7 | Round 1 of 24 | 0" }
+}
+
+// Whether the white salt at a tile is still painted.
+fn is_painted(tab: BrowserTab, block: Str) -> Bool {
+  blue = color(tab, block, dy: 14.0).b
+  expect blue > 200 or blue < 120
+  blue > 200
+}
+
+test "another tab acts out a move, and not an Undo" {
+  set_time_limit(120s)
+  (first, second) = (open_after(""), open_page(frame_rate: 10))
+  wait(1s)
+  play(first, "B6xC6")
+  wait(200ms)
+  expect score(second) == "3 | Round 1 of 24 | 0" and is_painted(second, "C6")
+  wait(2s)
+  expect not is_painted(second, "C6")
+
+  play(first, "K6xJ6")
+  wait(2s)
+  expect not is_painted(second, "J6")
+  first.click("Undo")
+  wait(200ms)
+  expect is_painted(second, "J6") and not is_painted(second, "C6")
+}
+
+test "only the tab that asked for a hint says that a goal slipped away, until the position changes" {
+  set_time_limit(120s)
+  (first, second) = (open_page(), open_page())
+  choose_lesson(first, :walk)
+  lead(first, "C8xB8")
+  first.click("Hint")
+  for key in ["r", "right", "escape"] {
+    first.press(key)
+    expect text(first, "#slip") == "It slipped away in round 1." and text(second, "#slip") == ""
+  }
+
+  second.click("Undo")
+  expect text(first, "#slip") == "" and score(first) == "0 | Round 1 of 3 | 0"
+}
+
+test "an Undo in another tab, before Slate's last turn, keeps a tick just if it was earned" {
+  set_time_limit(120s)
+  (last_tile, ticks) = each(("D6", ""), ("F6", "Worth the walk"))
+  (first, second) = (open_page(), open_page())
+  choose_lesson(first, :walk)
+  lead(first, "C8-E6 E6xE5")
+  click(first, last_tile)
+  expect second.count(css("[role=log] li")) == 5
+  second.press("u")
+  for tab in [first, second] {
+    tab.reload()
+    expect score(tab) == "6 | Round 3 of 3 | 0" and ticked(tab) == ticks
+  }
 }
 
 // What a tab may try when it's behind, because it hasn't heard what another one saved.
