@@ -6,7 +6,8 @@ import ./rules/forecast
 import ./rules/game { Game, HeadStart, Move }
 import ./rules/herds { ElephantId }
 import ./rules/maps { Site }
-import ./rules/model { Model, model_of, reckless_move, start_ahead }
+import ./rules/model { Model, model_of }
+import ./rules/random_play { reckless_move, start_ahead }
 import ./rules/night { Night, Record, Setup }
 import ./rules/sketch { names }
 import ./wording

@@ -1,13 +1,12 @@
 // What a finger's first tap on a dig brings into sight.
-import random
 import test_tabs { BoundingBox, BrowserTab, css }
 import ./player { choose_lesson, open_on_phone, score, text, touch }
 import ./rules/forecast
 import ./rules/game { head_starts }
 import ./rules/grid
 import ./rules/maps { Site }
-import ./rules/model { reckless_move }
 import ./rules/night { Night, Record, Setup }
+import ./rules/random_play { play_recklessly }
 import ./slots { record_of }
 import ./wording
 
@@ -73,12 +72,11 @@ data Look { record: Record, tile: Text, notice_size: Int }
 fn wordiest_looks() -> List<Look> {
   var looks = Map<Int, Look>()
   for seed in 0..48 {
-    var rng = random.new(seed)
     head_start = head_starts[seed / 4 % 4]
     setup = Setup { site: Site.all[seed % 4], seed: u32(seed), computer: none, head_start }
     var record = Record { setup }
-    var game = night.replay(record).game
-    while not game.is_over() {
+    for turn in play_recklessly(night.replay(record).game, seed) {
+      game = turn.before
       notice = wording.warning(Night { kind: :game(setup), turns: [], game }) else ""
       for move in game.moves() {
         :dig(_, block) = move else continue
@@ -88,9 +86,7 @@ fn wordiest_looks() -> List<Look> {
         }
       }
 
-      chosen = reckless_move(game, edit rng)
-      game = game.after(chosen) else panic("a listed move is allowed")
-      record.moves.push(chosen)
+      record.moves.push(turn.move)
     }
   }
 

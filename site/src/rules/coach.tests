@@ -1,6 +1,6 @@
 import random
 import ./lessons { Lesson }
-import ./model { reckless_move }
+import ./random_play { reckless_move }
 import ./sketch { answered, lesson_after }
 import ./grid
 

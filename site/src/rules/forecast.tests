@@ -1,6 +1,7 @@
 import random
 import ./game { Move }
-import ./maps { Site }
+import ./maps
+import ./random_play { any_move, play_out, start_even }
 import ./sketch { at, bare_hall, game_in, hall, names, play }
 
 fn start() -> Game { game_in(hall(), "E5 B6 B9 F2 K6 K9") }
@@ -107,10 +108,13 @@ test "in real games, what falls is what was forecast" {
   var collapses = 0
   for seed in 0..24 {
     var rng = random.new(seed)
-    var game = maps.start(Site.all[seed % 4], seed)
-    while rng.choice(game.moves()) is some(walk) {
-      move = rng.choice(game.moves().filter(move => move is :dig(_, _))) else walk
-      next = game.after(move) else panic("a listed move is allowed")
+    turns = play_out(start_even(seed), game => {
+      otherwise = any_move(game, edit rng)
+      rng.choice(game.moves().filter(move => move is :dig(_, _))) else otherwise
+    })
+
+    for turn in turns {
+      (game, move, next) = (turn.before, turn.move, turn.after)
       if move is :dig(_, block) and wait_out(game) is some(spared) and wait_out(next) is some(end) {
         forecast = forecast_of(game, grid.name(block))
         for tile in all_spots.filter(tile => tile != block) {
@@ -120,8 +124,6 @@ test "in real games, what falls is what was forecast" {
 
         if not forecast.buried.is_empty() { collapses += 1 }
       }
-
-      game = next
     }
   }
 

@@ -8,6 +8,7 @@ import ./ground { Ground }
 import ./herds { ElephantId }
 import ./lessons { Lesson }
 import ./maps { Site }
+import ./random_play { reckless_move, start_ahead }
 
 pub type Model {
   pub readonly ground: List<Ground>,
@@ -133,13 +134,6 @@ pub fn model_of_lesson(lesson: Lesson) -> Model {
   }
 }
 
-// Digging whenever it's possible brings down far more roof than careful play does.
-pub fn reckless_move(game: Game, edit rng: Rng) -> Move {
-  moves = game.moves()
-  digs = moves.filter(move => move is :dig(_, _))
-  rng.choice(digs) else rng.choice(moves) else panic("there's always a move")
-}
-
 fn expect_same(game: Game, model: Model) {
   expect game.cave.terrain == model.ground
   expect tiles.all(tile => game.cave.is_warned(tile) == model.due.has(tile))
@@ -170,11 +164,6 @@ test "whole games agree with the model, move for move" {
   }
 
   expect games_with_rubble == 16 and retreats >= 16
-}
-
-// Each cave with each head start, by turns.
-pub fn start_ahead(seed: Int) -> Game {
-  maps.start(Site.all[seed % 4], seed, head_start: HeadStart(3 + seed % 3 * 3))
 }
 
 test "so do games with a head start, in which Ochre has just that many more turns than Slate's 24" {

@@ -2,6 +2,7 @@ import random
 import ./ground { Terrain }
 import ./herds { Herd }
 import ./maps { Site }
+import ./random_play { any_move, play_out, start_even }
 import ./sketch { at, drawn, game_in, hall, move_in, play }
 
 fn choice(game: Game, level: Level) -> Move {
@@ -95,16 +96,17 @@ test "in the last round, the Matriarch's move is the best that there is" {
   var with_marks = 0
   for seed in 0..200 {
     var rng = random.new(seed)
-    var game = maps.start(Site.all[seed % 4], seed)
-    while rng.choice(game.moves()) is some(any_move) {
-      if game.turn >= 46 and choose(game, :matriarch) is some(trial) {
-        expect -best_lead(trial.outcome) == best_lead(game)
-        if not trial.outcome.cave.is_calm() { with_marks += 1 }
-      }
 
-      // Walking about until late leaves salt to be eaten, and pillars to be cracked.
-      digs = game.moves().filter(move => game.turn >= 42 and move is :dig(_, _))
-      game = game.after(rng.choice(digs) else any_move) else panic("a listed move is allowed")
+    // Walking about until late leaves salt to be eaten, and pillars to be cracked.
+    turns = play_out(start_even(seed), game => {
+      otherwise = any_move(game, edit rng)
+      rng.choice(game.moves().filter(move => game.turn >= 42 and move is :dig(_, _))) else otherwise
+    })
+
+    for turn in turns.filter(turn => turn.before.turn >= 46) {
+      trial = choose(turn.before, :matriarch) else panic("the game is over")
+      expect -best_lead(trial.outcome) == best_lead(turn.before)
+      if not trial.outcome.cave.is_calm() { with_marks += 1 }
     }
   }
 
