@@ -2,37 +2,26 @@
 import random { Rng }
 import test_tabs
 import ./player { alarms, open_page, red_dots }
+import ./rules/agreement { Position, run_beside_model }
 import ./rules/forecast
-import ./rules/game { Game, HeadStart, Move }
+import ./rules/game { Game, HeadStart }
 import ./rules/herds { ElephantId }
 import ./rules/maps { Site }
-import ./rules/model { Model, model_of }
-import ./rules/random_play { reckless_move, start_ahead }
+import ./rules/random_play { play_out, reckless_move, start_ahead, start_even }
 import ./rules/night { Night, Record, Setup }
 import ./rules/sketch { names }
 import ./wording
 import ./rules/grid
 
-data Position { game: Game, model: Model, moves: List<Move> }
-
 // The herds only walk about until `first_turn`, which leaves pillars to crack. These are the
 // positions from then on.
-fn ending(take game: Game, first_turn: Int, edit rng: Rng) -> List<Position> {
-  var model = model_of(game), moves = List<Move>(), positions = List<Position>()
-  while not game.is_over() {
-    move = if game.turn < first_turn {
-      rng.choice(game.moves().filter(move => move is :walk(_, _))) else panic("a herd is stuck")
-    } else {
-      positions.push(Position { game, model, moves })
-      reckless_move(game, edit rng)
-    }
+fn ending(start: Game, first_turn: Int, edit rng: Rng) -> List<Position> {
+  turns = play_out(start, game => {
+    if game.turn >= first_turn { return reckless_move(game, edit rng) }
+    rng.choice(game.moves().filter(move => move is :walk(_, _))) else panic("a herd is stuck")
+  })
 
-    game = game.after(move) else panic("a listed move is allowed")
-    model.play(move)
-    moves.push(move)
-  }
-
-  positions
+  run_beside_model(start, turns).positions.filter(it => it.game.turn >= first_turn)
 }
 
 fn named_in(words: Str) -> List<ElephantId> {
@@ -66,9 +55,9 @@ fn expect_true_words(position: Position) {
 }
 
 // Whether an elephant stands under marked roof, and isn't in danger.
-fn Position.has_a_harmless_mark(self) -> Bool {
-  in_danger = @model.in_danger_after(:wait)
-  herds.everyone.any(id => @game.cave.is_warned(@game.elephants[id].spot) and not in_danger.has(id))
+fn has_a_harmless_mark(position: Position) -> Bool {
+  (game, in_danger) = (position.game, position.model.in_danger_after(:wait))
+  herds.everyone.any(id => game.cave.is_warned(game.elephants[id].spot) and not in_danger.has(id))
 }
 
 test "in the last rounds, the notice, the offers and the scales name just who is in danger" {
@@ -76,9 +65,9 @@ test "in the last rounds, the notice, the offers and the scales name just who is
   var harmless = 0, harmful = 0
   for seed in 0..40 {
     var rng = random.new(seed)
-    for position in ending(maps.start(Site.all[seed % 4], seed), 40, edit rng) {
+    for position in ending(start_even(seed), 40, edit rng) {
       expect_true_words(position)
-      if position.has_a_harmless_mark() { harmless += 1 }
+      if has_a_harmless_mark(position) { harmless += 1 }
       if not position.model.in_danger_after(:wait).is_empty() { harmful += 1 }
     }
   }
@@ -105,10 +94,10 @@ test "so they do when a fall will crush the last salt, and end the night early" 
   var harmless = 0
   for seed in 0..150 {
     var rng = random.new(seed)
-    game = nearly_bare(maps.start(Site.all[seed % 4], seed), edit rng)
+    game = nearly_bare(start_even(seed), edit rng)
     for position in ending(game, 0, edit rng).filter(it => it.game.turn < 12) {
       expect_true_words(position)
-      if position.has_a_harmless_mark() { harmless += 1 }
+      if has_a_harmless_mark(position) { harmless += 1 }
     }
   }
 
@@ -123,7 +112,7 @@ test "so they do in a head start, with plenty of salt or hardly any" {
     game = if seed < 12 { start_ahead(seed) } else { nearly_bare(start_ahead(seed), edit rng) }
     for position in ending(game, 0, edit rng).filter(it => it.game.is_in_head_start()) {
       expect_true_words(position)
-      if position.has_a_harmless_mark() { harmless += 1 }
+      if has_a_harmless_mark(position) { harmless += 1 }
       if not position.model.in_danger_after(:wait).is_empty() { harmful += 1 }
     }
   }
@@ -152,7 +141,7 @@ test "in the last rounds, the alarms and the red dots show just who is in danger
 
       red += unsafe.size
       alarmed += endangered.size
-      if position.has_a_harmless_mark() { harmless += 1 }
+      if has_a_harmless_mark(position) { harmless += 1 }
       tab.close()
     }
   }

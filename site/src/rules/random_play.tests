@@ -4,7 +4,7 @@ import ./game { Game, HeadStart, Move }
 import ./maps { Site }
 import ./night { Turn }
 
-// Each cave, by turns.
+// Each cave by turns, with no head start.
 pub fn start_even(seed: Int) -> Game { maps.start(Site.all[seed % 4], seed) }
 
 // Each cave with each head start, by turns.
