@@ -34,15 +34,14 @@ const idle_frame_ms = 30.0
 
 fn animate(canvas: HTMLCanvasElement) {
   var easel = Easel(canvas) else return
-  var lesson = session.lesson, turn = session.turns_played
+  var seen = session.playhead
   var moved_at: F64? = none
   var painted_at = 0.0
   loop {
     now = await Window.next_frame()
-    if (session.lesson, session.turns_played) != (lesson, turn) {
-      moved_at = if session.lesson == lesson and session.turns_played > turn { now } else { none }
-      lesson = session.lesson
-      turn = session.turns_played
+    if session.playhead != seen {
+      moved_at = if session.playhead.has_moved_on_from(seen) { now } else { none }
+      seen = session.playhead
     }
 
     since_move = moved_at.map(then => (now - then) / 1000.0) else scene.long_ago

@@ -47,6 +47,7 @@ pub live outlook: Forecast? = if not session.game.is_over() and @aim is some(aim
 // Whether Hint has found no way to the lesson's goal from this position.
 var is_stumped = false
 
+// Unlike a tap's look, the answer outlasts a change that leaves the night as it was.
 task forget_the_hint {
   restart on session.night
 

@@ -1,7 +1,7 @@
 // The game or the lesson that's being played. Both are kept in the browser, so a reload or a second
 // tab picks them up.
 import storage
-import ./paint/playback { Playback }
+import ./paint/playback { Playback, Playhead }
 import ./rules/game { Move }
 import ./rules/kept { Kept, Progress }
 import ./rules/lessons { Lesson }
@@ -21,9 +21,6 @@ live saved = Kept { game: @saved_game.value, progress: @saved_progress.value }
 // start.
 var shown = @saved.answered()
 
-// It goes up with every change to what's shown, even one that leads back to the same position.
-pub var changes = 0
-
 // The player's game, even while it's set aside.
 pub live own_setup = @shown.game.setup
 pub live own_night = night.replay(@shown.game)
@@ -34,10 +31,18 @@ pub live passed = @shown.progress.passed
 // These are about the night that's shown.
 pub live night = @shown.night()
 pub live game = @night.game
-pub live turns_played = @night.turns.size
 pub live needs_a_person = @night.needs_a_person()
 pub live can_undo = @night.undone() is not none
 pub live playback: Playback? = @night.turns.last().map(turn => Playback(turn))
+
+// There are three ways to ask whether the position has changed, and each notices less than the last.
+// - `changes` goes up with every change to what's shown, even one that leads back to the same
+//   position, as a new game can. It's for a tap, which mustn't move on a look from before.
+// - `night` differs only if the position does, or the way there. It's for what stays true as long
+//   as they do, such as that a lesson's goal has slipped away.
+// - `playhead` only counts turns. It's for telling a move, which is acted out, from any other change.
+pub var changes = 0
+pub live playhead = Playhead { lesson: @lesson, turns: @night.turns.size }
 
 // Does nothing if the move isn't allowed.
 pub fn play(move: Move) {

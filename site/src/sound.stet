@@ -19,9 +19,9 @@ pub fn wake() {
 
 task follow_the_game {
   loop {
-    (lesson, turn) = (session.lesson, session.turns_played)
-    await until (session.lesson, session.turns_played) != (lesson, turn)
-    if session.lesson != lesson or session.turns_played < turn or not @is_on { continue }
+    heard = session.playhead
+    await until session.playhead != heard
+    if not session.playhead.has_moved_on_from(heard) or not @is_on { continue }
     context = @audio else continue
     playback = session.playback else continue
     for (sound, delay) in cues.for_turn(playback) {

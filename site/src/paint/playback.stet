@@ -2,6 +2,7 @@
 import ../rules/grid { Spot }
 import ../rules/ground { Terrain }
 import ../rules/herds { ElephantId }
+import ../rules/lessons { Lesson }
 import ../rules/night { Turn }
 import ../rules/routes
 
@@ -10,6 +11,14 @@ const time_to_dig = 0.7
 pub const time_to_bite = 0.45
 pub const time_to_back_out = 1.2
 pub const time_to_fall = 0.55
+
+// How many turns have been played, in the open lesson or else in the game.
+pub data Playhead { lesson: Lesson?, turns: Int }
+
+// Whether a move has been made, as opposed to an Undo, a fresh start or a switch to another night.
+pub fn Playhead.has_moved_on_from(self, earlier: Playhead) -> Bool {
+  @lesson == earlier.lesson and @turns > earlier.turns
+}
 
 pub data Retreat { elephant: ElephantId, route: List<Spot> }
 
