@@ -9,10 +9,10 @@ import ./rules/night { Record, Setup }
 
 const pause_before_a_reply = 450ms
 
-live saved_game = storage.slot("salt-cave", Record {}, on.outside_change: follow_another_tab())
+live saved_game = storage.slot("salt-cave", Record {}, on.outside_change: show_outside_save())
 
 live saved_progress =
-  storage.slot("salt-cave-lessons", Progress {}, on.outside_change: follow_another_tab())
+  storage.slot("salt-cave-lessons", Progress {}, on.outside_change: show_outside_save())
 
 live saved = Kept { game: @saved_game.value, progress: @saved_progress.value }
 
@@ -35,12 +35,12 @@ pub live needs_a_person = @night.needs_a_person()
 pub live can_undo = @night.undone() is not none
 pub live playback: Playback? = @night.turns.last().map(turn => Playback(turn))
 
-// There are three ways to ask whether the position has changed, and each notices less than the last.
+// There are three ways to ask whether the position has changed. Each notices less than the last.
 // - `changes` goes up with every change to what's shown, even one that leads back to the same
 //   position, as a new game can. It's for a tap, which mustn't move on a look from before.
 // - `night` differs only if the position does, or the way there. It's for what stays true as long
 //   as they do, such as that a lesson's goal has slipped away.
-// - `playhead` only counts turns. It's for telling a move, which is acted out, from any other change.
+// - `playhead` only counts turns. It tells a move, which is acted out, from any other change.
 pub var changes = 0
 pub live playhead = Playhead { lesson: @lesson, turns: @night.turns.size }
 
@@ -64,7 +64,7 @@ pub fn leave_lesson() { save(:leave_lesson) }
 // A change is meant for what this tab shows. If another tab has moved on from that, in the game or
 // in the lessons, the change is dropped.
 fn save(change: kept.Change) {
-  if catch_up() { return }
+  if show_unheard_saves() { return }
   (last, next) = (@saved, @shown.after(change))
   if next.game != last.game {
     @saved_game.change(it => if it == last.game { it = next.game })
@@ -82,20 +82,16 @@ fn show(take next: Kept) {
   @changes += 1
 }
 
-// Returns whether this tab had fallen behind another.
-fn catch_up() -> Bool {
+fn show_outside_save() { show(@saved.with_due_tick()) }
+
+// Shows any save of another tab's that this one hasn't heard of, and returns whether there was one.
+fn show_unheard_saves() -> Bool {
   last = @saved
+
+  // A slot that finds a new value calls `show_outside_save`, just as if it had heard.
   @saved_game.read_again()
   @saved_progress.read_again()
   @saved != last
-}
-
-fn follow_another_tab() {
-  var next = @saved
-
-  // That tab may have seen its lesson end already, so a press here has to keep the tick.
-  if next.progress.open is not none { next.progress.passed = next.answered().progress.passed }
-  show(next)
 }
 
 task reply {
@@ -103,5 +99,6 @@ task reply {
   restart on @shown
 
   await sleep((@playback?.duration() else 0s) + pause_before_a_reply)
-  if not catch_up() and @shown.after_automatic_move() is some(next) { show(next) }
+  if show_unheard_saves() { return }
+  if @shown.after_automatic_move() is some(next) { show(next) }
 }

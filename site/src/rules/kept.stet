@@ -60,9 +60,49 @@ pub fn Kept.after_automatic_move(self) -> Kept? {
 
 // After all the moves that the page makes by itself.
 pub fn Kept.answered(self) -> Kept {
+  claim result.after_automatic_move() is none
+  claim result.progress.open?.lesson == @progress.open?.lesson
+  claim every lesson: Lesson {
+    result.progress.passed.has(lesson)
+      == (@progress.passed.has(lesson) or @is_about_to_pass(lesson, result))
+  }
+
   var kept = self
-  while kept.after_automatic_move() is some(next) { kept = next }
+  while kept.after_automatic_move() is some(next) {
+    invariant kept.progress.open?.lesson == @progress.open?.lesson
+    invariant if @night().game.is_over() { kept == self }
+    invariant every lesson: Lesson {
+      kept.progress.passed.has(lesson)
+        == (@progress.passed.has(lesson) or @is_about_to_pass(lesson, kept))
+    }
+
+    kept = next
+  }
+
   kept
+}
+
+// What a tab shows when another has saved this. That tab may have seen its lesson end already, so
+// the tick comes ahead of the page's own last moves, or a press here could lose it.
+pub fn Kept.with_due_tick(self) -> Kept {
+  claim result.game == @game and result.progress.open == @progress.open
+
+  // Here too no tick is lost, and the only one that's added is the one that those moves will earn.
+  claim every lesson: Lesson {
+    result.progress.passed.has(lesson)
+      == (@progress.passed.has(lesson) or @is_about_to_pass(lesson, @answered()))
+  }
+
+  var next = self
+  if @progress.open is not none { next.progress.passed = @answered().progress.passed }
+  next
+}
+
+// Whether `lesson` is open and still going, and has ended with its goal met in `later`.
+spec fn Kept.is_about_to_pass(self, lesson: Lesson, later: Kept) -> Bool {
+  @progress.open?.lesson == lesson
+    and not @night().game.is_over()
+    and lesson.goal.is_met(later.night().game)
 }
 
 fn Progress.note(edit self, attempt: Attempt) {
