@@ -1,4 +1,7 @@
 // Works out whether a lesson's goal can still be met, and how.
+//
+// No lesson has a head start. But a Game may have one, and the claims here are proved for every
+// Game, so each count of the moves that are left includes `head_start_left`.
 import ./game { Game, Move, turns_per_round }
 import ./ground { Ground }
 import ./lessons { Goal }

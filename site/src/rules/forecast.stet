@@ -40,6 +40,10 @@ pub fn weigh(game: Game, block: Spot) -> Forecast? {
   var dug = cave
   dug.dig(block)
 
+  // A move of a head start isn't one of the night's turns, so what it cracks is amber before those
+  // begin. The game's own cave has been cracked already.
+  if game.is_in_head_start() { dug.crack() }
+
   // Red roof falls before any pillar is judged, so loads are compared once the turn has ended.
   (left, taken) = (at_end_of_turn(cave), at_end_of_turn(dug))
   (spared, fallen) = (settled(cave, game), settled(dug, game))
@@ -142,10 +146,8 @@ fn at_end_of_turn(take cave: Cave) -> Cave {
   cave
 }
 
-// The ground once everything has fallen that has time to before the night ends. What a head start
-// cracks is already amber when round 1 begins.
+// The ground once everything has fallen that has time to before the night ends.
 fn settled(take cave: Cave, game: Game) -> Terrain {
-  if game.is_in_head_start() { cave.crack() }
   for _ in game.turn..game.last_turn() {
     cave.end_turn()
     if cave.is_calm() or cave.salt_left() == 0 { break }
@@ -157,7 +159,6 @@ fn settled(take cave: Cave, game: Game) -> Terrain {
 // The ground when `herd` makes its last move, or as it is now if the herd has none after this turn.
 // That move comes early if a fall crushes the last salt.
 fn settled_by_last_move(take cave: Cave, game: Game, herd: Herd) -> Terrain {
-  if game.is_in_head_start() { cave.crack() }
   var ground = cave.terrain
   for played in game.turn + 1..game.last_turn() {
     cave.end_turn()

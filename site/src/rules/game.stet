@@ -322,12 +322,14 @@ pub fn Game.after(self, move: Move) -> Game? {
   prove are_safe(cave.terrain, elephants)
   spec opened = cave.terrain
 
-  // Slate has no move in a head start, so a mark's round of warning can't begin until that's over.
-  if @is_in_head_start() { cave.crack() } else { cave.end_turn() }
-  (head_start_left, turn) = if @is_in_head_start() {
-    (@head_start_left - 1, 0)
+  var head_start_left = @head_start_left, turn = @turn
+  if @is_in_head_start() {
+    // Slate has no move yet, so a mark's round of warning can't begin.
+    cave.crack()
+    head_start_left -= 1
   } else {
-    (0, @turn + 1)
+    cave.end_turn()
+    turn += 1
   }
 
   prove every tile in 0..spot_count {

@@ -39,6 +39,10 @@ fn prospect_of(game: Game, herd: Herd) -> Prospect {
 }
 
 // Roof that falls after a herd's last move costs it nothing, so that's left standing.
+//
+// This isn't `settled_by_last_move` in forecast.stet, which plays the falls out. It drops only the
+// roof that's marked now, so it leaves out the later cracks that a fall causes, and a night that
+// ends early with the last salt. Using that one here would change the opponent's moves and Hint's.
 fn ground_at_last_move(game: Game, herd: Herd) -> Terrain {
   moves_before = game.last_turn() - game.turn - (if herd == :ochre { 2 } else { 1 })
   List.filled_by(spot_count, tile => {
