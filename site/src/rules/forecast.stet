@@ -40,12 +40,12 @@ pub fn weigh(game: Game, block: Spot) -> Forecast? {
   var dug = cave
   dug.dig(block)
 
+  // Red roof falls before any pillar is judged, so loads are compared once the turn has ended.
+  (left, taken) = (at_end_of_turn(cave), at_end_of_turn(dug))
+
   // A move of a head start isn't one of the night's turns, so what it cracks is amber before those
   // begin. The game's own cave has been cracked already.
   if game.is_in_head_start() { dug.crack() }
-
-  // Red roof falls before any pillar is judged, so loads are compared once the turn has ended.
-  (left, taken) = (at_end_of_turn(cave), at_end_of_turn(dug))
   (spared, fallen) = (settled(cave, game), settled(dug, game))
   (way_in, way_left) = (routes.steps_from_outside(spared), routes.steps_from_outside(fallen))
   closed = all_spots.filter(tile => way_in[tile] is not none and way_left[tile] is none)
