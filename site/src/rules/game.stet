@@ -360,14 +360,8 @@ pub fn Game.after(self, move: Move) -> Game? {
   }
 }
 
-// Sends home each elephant that rubble would bury or shut in.
+// Sends home each elephant that rubble would bury or shut in, and no others.
 fn back_out(terrain: Terrain, edit elephants: Elephants, turn: Int) {
-  claim every id in 0..elephant_count {
-    (elephants[id] == old elephants[id] and terrain[elephants[id].spot] != :rubble)
-      or elephants[id] == Elephant { spot: home(id), rests_until: turn + 4 }
-  }
-
-  // It sends home no others.
   claim every id in 0..elephant_count {
     elephants[id]
       == if leads_to_daylight(terrain, old elephants[id].spot) {

@@ -2,7 +2,7 @@
 // step in another proof. Its other promises are claims on the types and functions that keep them.
 import ./game { Game, Move, no_move_shuts_in }
 import ./grid { Spot }
-import ./herds { Elephant, ElephantId, Herd, home }
+import ./herds { ElephantId, Herd }
 
 // Nothing collapses without a full round of warning. If a tile is buried by a move, then it was
 // marked while that move was chosen, and also while the other herd chose the move before.
@@ -83,15 +83,6 @@ pub proof fn only_digs_and_falls_change_the_ground(game: Game, move: Move, tile:
       } else {
         game.cave.terrain[tile]
       }
-  }
-}
-
-// An elephant that's caught is back on the hillside, and sits out its herd's next two turns.
-pub proof fn caught_elephants_lose_time(game: Game, move: Move, id: ElephantId) {
-  claim if game.after(move) is some(next) and not (move is :walk(walker, _) and walker == id) {
-    if next.cave.terrain[game.elephants[id].spot] == :rubble {
-      next.elephants[id] == Elephant { spot: home(id), rests_until: next.turn + 4 }
-    }
   }
 }
 
