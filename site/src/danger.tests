@@ -8,7 +8,7 @@ import ./rules/game { Game, HeadStart }
 import ./rules/herds { ElephantId }
 import ./rules/maps { Site }
 import ./rules/random_play { play_out, reckless_move, start_ahead, start_even }
-import ./rules/night { Night, Record, Setup }
+import ./rules/night { Record, Setup }
 import ./rules/sketch { names }
 import ./wording
 import ./rules/grid
@@ -30,7 +30,7 @@ fn named_in(words: Str) -> List<ElephantId> {
 
 fn expect_true_words(position: Position) {
   (game, model) = (position.game, position.model)
-  notice = wording.warning(Night { kind: :game(Setup {}), turns: [], game }) else ""
+  notice = wording.notice(game) else ""
   expect named_in(notice) == model.in_danger_after(:wait)
   herd = if game.turn % 2 == 0 { "Ochre" } else { "Slate" }
   is_reassured = game.turn >= 46 and not game.cave.is_calm()
@@ -39,7 +39,7 @@ fn expect_true_words(position: Position) {
 
   for move in game.moves() {
     if move is :dig(_, block) and forecast.weigh(game, block) is some(outlook) {
-      costs = wording.costs(game, outlook).join(" ")
+      costs = wording.costs(game, outlook).map(cost => cost.sentence).join(" ")
       expect named_in(costs) == model.endangered_by(block)
       is_too_late = game.turn is 44 | 45 and costs.contains("Rubble would")
       expect costs.ends_with("It would fall too late to cost {herd} anything.") == is_too_late

@@ -5,7 +5,7 @@ import ./rules/forecast
 import ./rules/game { head_starts }
 import ./rules/grid
 import ./rules/maps { Site }
-import ./rules/night { Night, Record, Setup }
+import ./rules/night { Record, Setup }
 import ./rules/random_play { play_recklessly }
 import ./slots { record_of }
 import ./wording
@@ -77,7 +77,7 @@ fn wordiest_looks() -> List<Look> {
     var record = Record { setup }
     for turn in play_recklessly(night.replay(record).game, seed) {
       game = turn.before
-      notice = wording.warning(Night { kind: :game(setup), turns: [], game }) else ""
+      notice = wording.notice(game) else ""
       for move in game.moves() {
         :dig(_, block) = move else continue
         caught = forecast.weigh(game, block)?.caught.size else panic("a dig can be weighed")

@@ -86,7 +86,7 @@ view Costs(outlook: Forecast) {
   </ul>
   <ul class="costs">
     for cost in wording.costs(session.game, outlook) {
-      <li class.caught={wording.who_is_caught(outlook) == cost}>{cost}</li>
+      <li class.caught={cost.names_who_is_caught}>{cost.sentence}</li>
     }
   </ul>
 }

@@ -15,8 +15,8 @@ pub view Status() {
   }
 
   <div id="state" class="state" role="status">
-    if wording.warning(session.night) is some(warning) {
-      <p id="warning" class={@tone}>{warning}</p>
+    if wording.notice(session.game) is some(notice) {
+      <p id="warning" class={@tone}>{notice}</p>
     }
     <p id="prompt">{wording.prompt(session.night)}</p>
     if controls.slipped_in is some(round) { <Slip round={round}/> }

@@ -32,9 +32,8 @@ pub fn prompt(night: Night) -> Text {
   "{whose} turn. Walk to a dot, or dig a marked block."
 }
 
-// The notice. It's none unless some roof is marked.
-pub fn warning(night: Night) -> Text? {
-  game = night.game
+// When the marked roof falls, and who is in danger. It's none unless some roof is marked.
+pub fn notice(game: Game) -> Text? {
   if game.is_over() or game.cave.is_calm() { return none }
   var sentences = List<Text>()
   is_red = game.cave.warnings.has(:sagging)
@@ -63,24 +62,24 @@ table timing(is_red: Bool, is_amber: Bool) -> Str? {
   false | false => none
 }
 
-// What a dig would cost, a sentence to a line.
-pub fn costs(game: Game, outlook: Forecast) -> List<Text> {
-  var lines = damage(game, outlook)
+// A sentence about what a dig would cost. A phone brings the one that names elephants forward.
+pub data Cost { key sentence: Text, names_who_is_caught: Bool = false }
+
+pub fn costs(game: Game, outlook: Forecast) -> List<Cost> {
+  var lines = damage(game, outlook).map(sentence => Cost { sentence })
 
   // Danger depends on when the roof falls, so it's told even if nothing more would be buried.
-  if who_is_caught(outlook) is some(line) { lines.push(line) }
+  if not outlook.caught.is_empty() {
+    sentence = "{elephants(outlook.caught)} would have to get clear."
+    lines.push(Cost { sentence, names_who_is_caught: true })
+  }
 
   // What a dig cracks now falls with this herd's next move, which is its last.
   if game.round() == game.rounds() - 1 and not outlook.buried.is_empty() {
-    lines.push("It would fall too late to cost {game.mover().label} anything.")
+    lines.push(Cost { sentence: "It would fall too late to cost {game.mover().label} anything." })
   }
 
   lines
-}
-
-pub fn who_is_caught(outlook: Forecast) -> Text? {
-  if outlook.caught.is_empty() { return none }
-  "{elephants(outlook.caught)} would have to get clear."
 }
 
 fn damage(game: Game, outlook: Forecast) -> List<Text> {
