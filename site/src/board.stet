@@ -26,7 +26,7 @@ live shown = Scene {
   leader: controls.leader,
   aim: controls.aim,
   offer: controls.offer,
-  outlook: controls.outlook,
+  forecast: controls.forecast,
 }
 
 // Between moves only ears and trunks stir, and half the frames are enough for that.

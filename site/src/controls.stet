@@ -38,7 +38,7 @@ pub live offer: Move? = if session.needs_a_person and @aim is some(aim) {
   none
 }
 
-pub live outlook: Forecast? = if not session.game.is_over() and @aim is some(aim) {
+pub live forecast: Forecast? = if not session.game.is_over() and @aim is some(aim) {
   forecast.weigh(session.game, aim)
 } else {
   none

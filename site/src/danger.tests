@@ -38,8 +38,8 @@ fn expect_true_words(position: Position) {
   expect notice.contains("falls") == (model.left_alone_after(:wait).ground != model.ground)
 
   for move in game.moves() {
-    if move is :dig(_, block) and forecast.weigh(game, block) is some(outlook) {
-      costs = wording.costs(game, outlook).map(cost => cost.sentence).join(" ")
+    if move is :dig(_, block) and forecast.weigh(game, block) is some(forecast) {
+      costs = wording.costs(game, forecast).map(cost => cost.sentence).join(" ")
       expect named_in(costs) == model.endangered_by(block)
       is_too_late = game.turn is 44 | 45 and costs.contains("Rubble would")
       expect costs.ends_with("It would fall too late to cost {herd} anything.") == is_too_late

@@ -22,12 +22,12 @@ pub view Scales() {
       <h2>"Weigh a mouthful"</h2>
       <p class="advice">"Point at a block to see what it would bring down."</p>
     }
-    <Balance salt={controls.outlook?.salt else 0} closed={controls.outlook?.tiles_closed else 0}/>
-    if controls.outlook is some(outlook) { <Costs outlook={outlook}/> }
+    <Balance salt={controls.forecast?.salt else 0} closed={controls.forecast?.tiles_closed else 0}/>
+    if controls.forecast is some(forecast) { <Costs forecast={forecast}/> }
     if controls.offer is not none and controls.is_aim_fresh {
       <b id="invitation" class.touch-only={not controls.is_tapping}>"Tap it again to go ahead."</b>
     }
-    if controls.outlook is none { <Legend/> }
+    if controls.forecast is none { <Legend/> }
   </section>
 }
 
@@ -75,9 +75,9 @@ view Pan() {
   <path class="dish" d="M-32 30H32Q0 48-32 30Z"/>
 }
 
-view Costs(outlook: Forecast) {
+view Costs(forecast: Forecast) {
   <ul class="strains" aria-label="Pillars that would take the load">
-    for strain in outlook.strains key strain.pillar {
+    for strain in forecast.strains key strain.pillar {
       <li class.cracks={strain.is_too_much()}>
         "{grid.name(strain.pillar)}: {strain.before} → {strain.after} of {strain.strength}"
         if strain.is_too_much() { ", cracks" }
@@ -85,7 +85,7 @@ view Costs(outlook: Forecast) {
     }
   </ul>
   <ul class="costs">
-    for cost in wording.costs(session.game, outlook) {
+    for cost in wording.costs(session.game, forecast) {
       <li class.caught={cost.names_who_is_caught}>{cost.sentence}</li>
     }
   </ul>

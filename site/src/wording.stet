@@ -65,43 +65,43 @@ table timing(is_red: Bool, is_amber: Bool) -> Str? {
 // A sentence about what a dig would cost. A phone brings the one that names elephants forward.
 pub data Cost { key sentence: Text, names_who_is_caught: Bool = false }
 
-pub fn costs(game: Game, outlook: Forecast) -> List<Cost> {
-  var lines = damage(game, outlook).map(sentence => Cost { sentence })
+pub fn costs(game: Game, forecast: Forecast) -> List<Cost> {
+  var lines = damage(game, forecast).map(sentence => Cost { sentence })
 
   // Danger depends on when the roof falls, so it's told even if nothing more would be buried.
-  if not outlook.caught.is_empty() {
-    sentence = "{elephants(outlook.caught)} would have to get clear."
+  if not forecast.caught.is_empty() {
+    sentence = "{elephants(forecast.caught)} would have to get clear."
     lines.push(Cost { sentence, names_who_is_caught: true })
   }
 
   // What a dig cracks now falls with this herd's next move, which is its last.
-  if game.round() == game.rounds() - 1 and not outlook.buried.is_empty() {
+  if game.round() == game.rounds() - 1 and not forecast.buried.is_empty() {
     lines.push(Cost { sentence: "It would fall too late to cost {game.mover().label} anything." })
   }
 
   lines
 }
 
-fn damage(game: Game, outlook: Forecast) -> List<Text> {
-  if outlook.buried.is_empty() {
-    is_quiet = game.cave.is_calm() and outlook.cracks().is_empty()
+fn damage(game: Game, forecast: Forecast) -> List<Text> {
+  if forecast.buried.is_empty() {
+    is_quiet = game.cave.is_calm() and forecast.cracks().is_empty()
     return [
       if is_quiet { "The roof would hold." } else { "It would bring nothing more down tonight." },
     ]
   }
 
-  var lines: List<Text> = [closures(outlook)]
-  if outlook.salt_lost > 0 {
-    lines.push("{outlook.salt_lost} salt would be crushed or shut away.")
+  var lines: List<Text> = [closures(forecast)]
+  if forecast.salt_lost > 0 {
+    lines.push("{forecast.salt_lost} salt would be crushed or shut away.")
   }
 
   lines
 }
 
-fn closures(outlook: Forecast) -> Text {
-  if outlook.tiles_closed == 0 { return "Rubble would fall, but close no passage." }
-  shut_off = outlook.cut_off.size
-  buried = (outlook.tiles_closed - shut_off).with_noun("tile", "tiles")
+fn closures(forecast: Forecast) -> Text {
+  if forecast.tiles_closed == 0 { return "Rubble would fall, but close no passage." }
+  shut_off = forecast.cut_off.size
+  buried = (forecast.tiles_closed - shut_off).with_noun("tile", "tiles")
   more = if shut_off == 0 { "" } else { ", and shut off {shut_off} more" }
   "Rubble would bury {buried} of passage{more}."
 }

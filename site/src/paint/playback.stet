@@ -59,7 +59,7 @@ pub fn Playback.move_ends(self) -> F64 {
   if @turn.move is :dig(_, _) { time_to_dig } else { F64(@route.size) * time_for_a_step }
 }
 
-// Elephants get a head start, so that no stone is ever seen to land on one.
+// A fall waits for any elephants that are backing out, so that no stone is seen to land on one.
 pub fn Playback.fall_starts(self) -> F64 {
   @move_ends() + (if @retreats.is_empty() { 0.1 } else { time_to_back_out - 0.4 })
 }

@@ -8,9 +8,9 @@ import ../rules/herds { ElephantId }
 import ./easel { Easel }
 import ./effects
 import ./elephant { Pose }
+import ./forecast_marks
 import ./herd_poses
-import ./hints
-import ./outlook
+import ./move_marks
 import ./playback { Playback }
 import ./roof_marks
 import ./shapes { Pen }
@@ -27,7 +27,7 @@ pub data Scene {
   leader: ElephantId?,
   aim: Spot?,
   offer: Move?,
-  outlook: Forecast?,
+  forecast: Forecast?,
   shows_roof: Bool,
 }
 
@@ -68,8 +68,8 @@ fn paint_position(pen: Pen, scene: Scene, seconds: F64) {
   effects.paint_glints(pen, game.cave.terrain, seconds)
   roof_marks.paint_warnings(pen, game.cave, seconds)
   if scene.shows_roof { roof_marks.paint_all_threads(pen, game.cave) }
-  if scene.outlook is some(forecast) { outlook.paint_losses(pen, forecast) }
-  paint_hints(pen, scene)
+  if scene.forecast is some(forecast) { forecast_marks.paint_losses(pen, forecast) }
+  paint_move_marks(pen, scene)
   paint_gauges(pen, game.cave, game.cave.terrain)
   for id in herds.everyone {
     pose = herd_poses.at_rest(game, id, scene.facings[id], seconds)
@@ -78,18 +78,18 @@ fn paint_position(pen: Pen, scene: Scene, seconds: F64) {
     if scene.in_danger.has(id) { roof_marks.paint_alarm(pen, pose.at.plus(0.0, -46.0)) }
   }
 
-  if scene.outlook is some(forecast) { outlook.paint_shifts(pen, forecast) }
+  if scene.forecast is some(forecast) { forecast_marks.paint_shifts(pen, forecast) }
 }
 
-fn paint_hints(pen: Pen, scene: Scene) {
+fn paint_move_marks(pen: Pen, scene: Scene) {
   if scene.leader is some(leader) {
-    hints.paint_walks(pen, scene.game, leader, scene.moves, scene.unsafe_floor)
-    hints.paint_digs(pen, scene.game, scene.moves)
+    move_marks.paint_walks(pen, scene.game, leader, scene.moves, scene.unsafe_floor)
+    move_marks.paint_digs(pen, scene.game, scene.moves)
   }
 
-  if scene.offer is some(:walk(id, goal)) { hints.paint_route(pen, scene.game, id, goal) }
+  if scene.offer is some(:walk(id, goal)) { move_marks.paint_route(pen, scene.game, id, goal) }
   aim = scene.aim else return
-  hints.paint_aim(pen, aim)
+  move_marks.paint_aim(pen, aim)
   cave = scene.game.cave
   if cave.terrain[aim] == :floor and scene.offer is none {
     roof_marks.paint_thread(pen, aim, cave.supports[aim], "#bff0d4", 4.0)

@@ -8,8 +8,8 @@ import ./herds
 fn dares(game: Game, block: Spot) -> Bool {
   game.cave.terrain[block].is_pillar()
     and game.allows(:dig(herds.tembo, block))
-    and forecast.weigh(game, block) is some(outlook)
-    and not outlook.caught.has(herds.tembo)
+    and forecast.weigh(game, block) is some(forecast)
+    and not forecast.caught.has(herds.tembo)
 }
 
 // Tiles are counted from the back left, so the lower of two is the deeper, or else the left one.
