@@ -1,8 +1,23 @@
 import test_tabs { css }
-import ./player { click, open_after, point, score, touch }
+import ./player { click, open_after, open_page, point, score, start_game, text, touch }
 import ./rules/night { Setup }
 
 with test_tabs
+
+test "the example in README.md runs as it's told, from a first visit to a fall" {
+  tab = open_page()
+  start_game(tab, choices: ["Kitum", "A friend", "None"])
+  for tile in ["E5", "J8"] { click(tab, tile) }
+  point(tab, "F5")
+  expect text(tab, "#gain, #loss, .caught")
+    == "+6 salt | 3 tiles closed | Asha would have to get clear."
+  click(tab, "F5")
+  expect text(tab, "[role=log] li").starts_with("Asha eats 6 salt at F5. F4 cracks! |")
+  click(tab, "I8")
+  expect text(tab, "#warning") == "The red roof falls after this move. Asha is in danger."
+  click(tab, "E7")
+  expect text(tab, "[role=log] li").starts_with("Asha walks to E7. Rubble falls on 5 tiles. |")
+}
 
 test "two people walk and dig in turn" {
   tab = open_after("")
